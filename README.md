@@ -1,0 +1,3 @@
+# profiles
+A Stet package that compares optimizers across problems and budgets, from their improvement
+histories. SPEC.md says what it's for.
