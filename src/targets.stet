@@ -1,0 +1,110 @@
+// Derives a problem's quality targets from the valid solutions that its runs found.
+
+import ./runs { Goal, Run, counts, is_no_worse }
+
+pub type Finite = F64 where it.is_finite()
+
+// How far a target is from the best value, as a part of the way to the baseline.
+pub type Gap = F64 where 0.0 <= it <= 1.0
+
+pub data Problem {
+  name: Text,
+  goal: Goal = :minimize,
+  best_known: Finite? = none,  // Stands in for the runs' best value, unless a run beats it.
+  baseline: Finite? = none,    // Stands in for the median of the runs' first values.
+}
+
+pub data Targets {
+  best: F64,
+  baseline: F64,
+  values: List<F64>,  // One for each gap.
+}
+
+// Returns none if no run has a valid solution.
+pub fn derive(problem: Problem, runs: [Run], gaps: [Gap]) -> Targets? {
+  claim (result is not none) == runs.any(run => run.history.any(point => counts(run, point)))
+  claim if result is some(targets) { are_sound(targets, problem, runs) }
+  claim if result is some(targets) { targets.values.size == gaps.size }
+
+  goal = problem.goal
+  baseline = problem.baseline else try median_start(goal, runs)
+  var best = try best_value(goal, runs)
+  if problem.best_known is some(known) { best = better(goal, best, known) }
+  best = better(goal, best, baseline)
+
+  values = gaps.map(gap => goal.cost(part_way(goal.cost(best), goal.cost(baseline), gap)))
+  Targets { best, baseline, values }
+}
+
+fn better(goal: Goal, value: F64, other: F64) -> F64 {
+  if goal.cost(other) < goal.cost(value) { other } else { value }
+}
+
+fn best_value(goal: Goal, runs: [Run]) -> F64? {
+  claim (result is not none) == runs.any(run => run.history.any(point => counts(run, point)))
+  claim if result is some(best) { was_found(runs, best) and is_unbeaten(goal, runs, best) }
+
+  solutions = runs.flat_map(run => run.solutions())
+  solutions.min_by(point => goal.cost(point.value))?.value
+}
+
+// Of two middle values this takes the worse, so that the baseline is a value that some run had.
+fn median_start(goal: Goal, runs: [Run]) -> F64? {
+  claim (result is not none) == runs.any(run => run.history.any(point => counts(run, point)))
+  claim if result is some(start) { was_found(runs, start) }
+
+  var starts = runs.filter_map(run => first_value(goal, run))
+  starts.sort_by(value => goal.cost(value))
+  try starts.get(starts.size / 2)
+}
+
+fn first_value(goal: Goal, run: Run) -> F64? {
+  claim (result is not none) == run.history.any(point => counts(run, point))
+  claim if result is some(value) { has_value(run, value) }
+
+  solutions = run.solutions()
+  solutions.min_by(point => (point.effort, goal.cost(point.value)))?.value
+}
+
+fn part_way(low: F64, high: F64, gap: Gap) -> F64 {
+  claim if low.is_finite() and high.is_finite() and low <= high { low <= result <= high }
+
+  // Rounding could leave the sum below just short of `high`.
+  if gap == 1.0 { return high }
+
+  // The whole distance could overflow, but half of it can't.
+  half = gap * (high / 2.0 - low / 2.0)
+  value = if (half + half).is_finite() { low + (half + half) } else { low + half + half }
+  if value < high { value } else { high }
+}
+
+// The claims are written in terms of these definitions.
+
+// Both ends come from a valid solution or from the user, and every target lies between them.
+pub spec fn are_sound(targets: Targets, problem: Problem, runs: [Run]) -> Bool {
+  (was_found(runs, targets.baseline) or problem.baseline == targets.baseline)
+    and (was_found(runs, targets.best)
+      or problem.best_known == targets.best
+      or problem.baseline == targets.best)
+    and is_unbeaten(problem.goal, runs, targets.best)
+    and every value in targets.values {
+      is_no_worse(problem.goal, targets.best, value)
+        and is_no_worse(problem.goal, value, targets.baseline)
+    }
+}
+
+spec fn has_value(run: Run, value: F64) -> Bool {
+  any point in run.history { counts(run, point) and point.value == value }
+}
+
+spec fn was_found(runs: [Run], value: F64) -> Bool {
+  any run in runs { has_value(run, value) }
+}
+
+spec fn is_unbeaten(goal: Goal, runs: [Run], value: F64) -> Bool {
+  every run in runs {
+    every point in run.history {
+      not counts(run, point) or is_no_worse(goal, value, point.value)
+    }
+  }
+}
