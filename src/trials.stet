@@ -1,0 +1,62 @@
+// How often and how soon one solver reached one target.
+
+import ./runs { Effort, Goal, Outcome, Run }
+import ./targets { Gap }
+
+// One solver's attempts at one target of one problem.
+pub type Trials {
+  pub readonly problem: Text,
+  pub readonly gap: Gap,
+  pub readonly target: F64?,             // This is none if nobody found a valid solution.
+  pub readonly outcomes: List<Outcome>,  // One for each run, in the order of the runs.
+} where outcomes.size > 0
+
+internal fn Trials.new(problem: Str, goal: Goal, gap: Gap, target: F64?, runs: [Run]) -> Trials {
+  require runs.size > 0
+
+  outcomes = runs.map(run => {
+    if target is some(value) { run.outcome(goal, value) } else { run.shortfall() }
+  })
+
+  Trials { problem, gap, target, outcomes }
+}
+
+// How many runs had reached the target by this budget.
+pub fn Trials.reached_by(self, budget: Effort) -> Size {
+  @outcomes.count(outcome => outcome is :reached(effort) and effort <= budget)
+}
+
+// How many runs were cut off short of both the target and this budget.
+pub fn Trials.undecided_at(self, budget: Effort) -> Size {
+  @outcomes.count(outcome => outcome is :cut_off(cutoff) and cutoff < budget)
+}
+
+// The efforts of the runs that reached the target, from least to most.
+pub fn Trials.successes(self) -> List<Effort> {
+  var efforts = @outcomes.filter_map(outcome => {
+    if outcome is :reached(effort) { effort } else { none }
+  })
+
+  efforts.sort()
+  efforts
+}
+
+// The least budget by which half of all the runs had reached the target, if that many ever did.
+pub fn Trials.median_effort(self) -> Effort? {
+  successes = @successes()
+  try successes.get((@outcomes.size - 1) / 2)
+}
+
+// The effort of all the runs, divided by the successes. That's the mean cost of starting the solver
+// again until it reaches the target, often called its expected running time.
+pub fn Trials.expected_effort(self) -> F64? {
+  successes = @reached_by(Int.max_value())
+  if successes == 0 { return none }
+  @outcomes.sum(outcome => F64(effort_of(outcome))) / F64(successes)
+}
+
+fn effort_of(outcome: Outcome) -> Effort {
+  match outcome {
+    :reached(effort) | :cut_off(effort) | :missed(effort) => effort
+  }
+}
