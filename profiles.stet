@@ -2,11 +2,38 @@
 
 pub module
 
-import ./src/runs
+import ./src/comparison
+import ./src/profile
+import ./src/refusals
+import ./src/runs as input
+import ./src/targets
+import ./src/trials
 
-pub type Effort = runs.Effort
-pub type Goal = runs.Goal
-pub type Point = runs.Point
-pub type Ending = runs.Ending
-pub type Run = runs.Run
-pub type Outcome = runs.Outcome
+// What goes in.
+pub type Problem = targets.Problem
+pub type Goal = input.Goal
+pub type Run = input.Run
+pub type Point = input.Point
+pub type Ending = input.Ending
+pub type Effort = input.Effort
+pub type Gap = targets.Gap
+pub type Finite = targets.Finite
+
+// What comes out.
+pub type Comparison = comparison.Comparison
+pub type Targets = targets.Targets
+pub type Profile = profile.Profile
+pub type Summary = profile.Summary
+pub type Trials = trials.Trials
+pub type Outcome = input.Outcome
+pub type Refusal = refusals.Refusal
+pub type Pairing = refusals.Pairing
+
+pub const default_gaps: List<Gap> = [0.5, 0.1, 0.01, 0.001, 0.0001]
+
+// Derives a target for each problem and gap, and finds when each run reached it. Every solver needs
+// at least one run on every problem. A gap of 0 asks for the best value, and 1 for the baseline.
+pub fn compare(problems: [Problem], runs: [Run], gaps: [Gap] = default_gaps) -> Comparison
+    fails Refusal {
+  comparison.compare(problems, runs, gaps)
+}

@@ -28,18 +28,21 @@ pub type Outcome =
   | missed(Effort)   // It finished or failed at this effort, without one.
 
 // Turns a value into one where lower is better. Doing that twice gives the value back.
-pub fn Goal.cost(self, value: F64) -> F64 {
+internal fn Goal.cost(self, value: F64) -> F64 {
   match self {
     :minimize => value
     :maximize => -value
   }
 }
 
+// Solvers often write an infinity or a NaN for "no solution", so those are invalid too.
+internal fn Point.is_usable(self) -> Bool { @is_valid and @value.is_finite() }
+
 // Returns the points that may set or reach a target.
-pub fn Run.solutions(self) -> List<Point> {
+internal fn Run.solutions(self) -> List<Point> {
   claim identical(result, @history.filter(point => counts(self, point)))
 
-  @history.filter(point => point.is_valid and point.value.is_finite() and point.effort <= @spent)
+  @history.filter(point => point.is_usable() and point.effort <= @spent)
 }
 
 pub fn Run.outcome(self, goal: Goal, target: F64) -> Outcome {
@@ -58,7 +61,7 @@ pub fn Run.outcome(self, goal: Goal, target: F64) -> Outcome {
 }
 
 // The outcome of any target that this run didn't reach.
-pub fn Run.shortfall(self) -> Outcome {
+internal fn Run.shortfall(self) -> Outcome {
   match @ending {
     :cut_off => :cut_off(@spent)
     :finished | :failed => :missed(@spent)

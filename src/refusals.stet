@@ -1,0 +1,49 @@
+// The inputs that can't be compared fairly.
+
+import ./runs { Run }
+import ./targets { Gap, Problem }
+
+// A run is named by its position in the list, counting from 0.
+pub type Refusal =
+  | no_runs
+  | no_gaps
+  | repeated_problem(Text)
+  | unknown_problem(Size)
+  | point_after_end(Size)
+  | missing_runs(Pairing)
+
+pub data Pairing { solver: Text, problem: Text }
+
+Refusal is Shown {
+  fn text(self) -> Text {
+    match self {
+      :no_runs => "there are no runs to compare"
+      :no_gaps => "there are no gaps to derive targets from"
+      :repeated_problem(name) => "the problem {name} is listed twice"
+      :unknown_problem(at) => "run {at} is on a problem that isn't listed"
+      :point_after_end(at) => "run {at} has a point after the effort at which it finished or failed"
+      :missing_runs(pairing) => "{pairing.solver} has no run on {pairing.problem}"
+    }
+  }
+}
+
+internal fn check_input(problems: [Problem], runs: [Run], gaps: [Gap]) fails Refusal {
+  if runs.is_empty() { fail :no_runs }
+  if gaps.is_empty() { fail :no_gaps }
+
+  var names = Set<Str>()
+  for problem in problems {
+    if names.has(problem.name) { fail :repeated_problem(problem.name) }
+    names.add(problem.name)
+  }
+
+  for at, run in runs {
+    if not names.has(run.problem) { fail :unknown_problem(at) }
+
+    // A solver can overrun its cutoff, but it can't report anything once it has ended. Either the
+    // point or the end is wrong, and nothing says which.
+    if run.ending is not :cut_off and run.history.any(point => point.effort > run.spent) {
+      fail :point_after_end(at)
+    }
+  }
+}
