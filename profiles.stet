@@ -24,6 +24,7 @@ pub type Comparison = comparison.Comparison
 pub type Targets = targets.Targets
 pub type Profile = profile.Profile
 pub type Summary = profile.Summary
+pub type Tally = profile.Tally
 pub type Trials = trials.Trials
 pub type Outcome = input.Outcome
 pub type Refusal = refusals.Refusal

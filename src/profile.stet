@@ -1,7 +1,8 @@
 // One solver's results on every problem.
 
 import ./refusals { Pairing, Refusal }
-import ./runs { Run }
+import ./runs { Effort, Run }
+import ./scores { Scale, Score }
 import ./targets { Gap, Problem, Targets }
 import ./trials { Trials }
 
@@ -15,6 +16,21 @@ pub type Profile {
 
 // How a solver's runs ended, and how many of its points didn't count.
 pub data Summary { runs: Size, cut_off: Size, failed: Size, invalid_points: Int, late_points: Int }
+
+// Where a solver stands at some budget. An attempt is one run's try at one target.
+pub data Tally {
+  budget: Effort,
+  attempts: Int,
+  reached: Int,
+  undecided: Int,  // Attempts that were cut off short of both their target and the budget.
+
+  // From 0 to 1. Each problem weighs the same, so this is `reached` over `attempts` if the solver
+  // has as many runs on one problem as on another.
+  share: F64,
+
+  // What the share would be if every undecided attempt had succeeded.
+  best_case_share: F64,
+}
 
 // The runs are this solver's alone.
 internal fn Profile.new(
@@ -47,4 +63,30 @@ fn summarize(runs: [Run]) -> Summary {
     invalid_points: runs.sum(run => run.history.count(point => not point.is_usable())),
     late_points: runs.sum(run => run.history.count(point => point.effort > run.spent)),
   }
+}
+
+// Counts the targets that were reached with no more than this much effort in each run.
+pub fn Profile.tally(self, budget: Effort) -> Tally {
+  scale = Scale(@run_counts(), @trials.size)
+  reached = scores.total(@scores_at(budget, scale))
+  undecided =
+    scores.total(@trials.map(trials => scale.worth(trials).mul_int(trials.undecided_at(budget))))
+
+  Tally {
+    budget,
+    attempts: @attempts(),
+    reached: @trials.sum(trials => trials.reached_by(budget)),
+    undecided: @trials.sum(trials => trials.undecided_at(budget)),
+    share: scale.share(reached),
+    best_case_share: scale.share(reached.add(undecided)),
+  }
+}
+
+internal fn Profile.attempts(self) -> Int { @trials.sum(trials => trials.outcomes.size) }
+
+internal fn Profile.run_counts(self) -> List<Int> { @trials.map(trials => trials.outcomes.size) }
+
+// What the solver has scored on each target by this budget.
+internal fn Profile.scores_at(self, budget: Effort, scale: Scale) -> List<Score> {
+  @trials.map(trials => scale.worth(trials).mul_int(trials.reached_by(budget)))
 }

@@ -12,3 +12,18 @@ pub fn run_of(
   points = history.map(((effort, value)) => Point { effort, value })
   Run { solver, problem, history: points, ending, spent }
 }
+
+// A run that finds the value 0 at this effort, or finishes without any solution.
+pub fn solving(solver: Str, problem: Str, effort: Effort?) -> Run {
+  if effort is some(at) {
+    run_of(solver, problem, [(at, 0.0)])
+  } else {
+    run_of(solver, problem, [])
+  }
+}
+
+// Compares runs on the problems that they name, with each problem's best value as its one target.
+pub fn compare_on_best(runs: [Run]) -> profiles.Comparison {
+  names = Set.of(runs.map(run => run.problem)).keys()
+  profiles.compare(names.map(name => Problem { name }), runs, [0.0])
+}
