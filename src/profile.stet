@@ -1,7 +1,9 @@
 // One solver's results on every problem.
 
+part curves
+
 import ./refusals { Pairing, Refusal }
-import ./runs { Effort, Run }
+import ./runs { Effort, Outcome, Run }
 import ./scores { Scale, Score }
 import ./targets { Gap, Problem, Targets }
 import ./trials { Trials }
