@@ -1,8 +1,10 @@
 // Every solver's results, against the same targets.
 
-import ./profile { Profile }
+part leads
+
+import ./profile { Profile, Tally }
 import ./refusals { Refusal, check_input }
-import ./runs { Run }
+import ./runs { Effort, Run }
 import ./targets { Gap, Problem, Targets, derive }
 
 pub type Comparison {
