@@ -26,6 +26,7 @@ pub type Profile = profile.Profile
 pub type Summary = profile.Summary
 pub type Tally = profile.Tally
 pub type Lead = comparison.Lead
+pub type Pair = comparison.Pair
 pub type Trials = trials.Trials
 pub type Outcome = input.Outcome
 pub type Refusal = refusals.Refusal

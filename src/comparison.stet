@@ -1,10 +1,11 @@
 // Every solver's results, against the same targets.
 
-part leads
+part complements, leads
 
 import ./profile { Profile, Tally }
 import ./refusals { Refusal, check_input }
 import ./runs { Effort, Run }
+import ./scores { Scale, Score }
 import ./targets { Gap, Problem, Targets, derive }
 
 pub type Comparison {
@@ -45,3 +46,6 @@ pub fn Comparison.profile(self, solver: Str) -> read Profile? {
 
   @profiles.first_where(profile => profile.solver == solver)
 }
+
+// Every profile lists the same targets, in the same order.
+fn Comparison.target_count(self) -> Size { @profiles[0].trials.size }

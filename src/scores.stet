@@ -47,3 +47,7 @@ internal fn total(scores: [Score]) -> Score {
   for score in scores { sum = sum.add(score) }
   sum
 }
+
+internal fn larger(a: Score, b: Score) -> read Score {
+  if a.compare(b) < 0 { b } else { a }
+}

@@ -27,3 +27,8 @@ pub fn compare_on_best(runs: [Run]) -> profiles.Comparison {
   names = Set.of(runs.map(run => run.problem)).keys()
   profiles.compare(names.map(name => Problem { name }), runs, [0.0])
 }
+
+// One run on each of the problems p0, p1 and so on.
+pub fn across(solver: Str, efforts: [Effort?]) -> List<Run> {
+  List.filled_by(efforts.size, at => solving(solver, "p{at}", efforts[at]))
+}
