@@ -3,6 +3,7 @@
 pub module
 
 import ./src/comparison
+import ./src/greedy
 import ./src/profile
 import ./src/refusals
 import ./src/runs as input
@@ -27,6 +28,8 @@ pub type Summary = profile.Summary
 pub type Tally = profile.Tally
 pub type Lead = comparison.Lead
 pub type Pair = comparison.Pair
+pub type Division = comparison.Division
+pub type Turn = greedy.Turn
 pub type Trials = trials.Trials
 pub type Outcome = input.Outcome
 pub type Refusal = refusals.Refusal

@@ -1,7 +1,8 @@
 // Every solver's results, against the same targets.
 
-part complements, leads
+part complements, division, leads
 
+import ./greedy { Plan, Turn }
 import ./profile { Profile, Tally }
 import ./refusals { Refusal, check_input }
 import ./runs { Effort, Run }

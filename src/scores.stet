@@ -10,8 +10,8 @@ import ./trials { Trials }
 internal type Score = Integer
 
 internal type Scale {
-  target: Score,  // What one target is worth if every run reaches it.
-  whole: Score,   // What all the targets are worth.
+  pub readonly target: Score,  // What one target is worth if every run reaches it.
+  whole: Score,                // What all the targets are worth.
 }
 
 // Makes a scale for a number of targets, each of which was tried by one of these numbers of runs.
@@ -23,7 +23,10 @@ internal fn Scale.new(run_counts: [Int], targets: Int) -> Scale {
     common = common.mul(division.quotient)
   }
 
-  target = common.to_integer()
+  Scale.with_target(common.to_integer(), targets)
+}
+
+internal fn Scale.with_target(target: Score, targets: Int) -> Scale {
   Scale { target, whole: target.mul_int(targets) }
 }
 

@@ -1,0 +1,104 @@
+// Hands out effort, each time to the solver that is expected to reach the most new targets for it.
+//
+// Each solver is taken to run once, independently of the others, and to reach a target as often as
+// its recorded runs had by the same effort.
+
+import ./profile { Profile }
+import ./runs { Effort }
+
+// More effort for one solver, which resumes where its last turn stopped.
+pub data Turn { solver: Text, effort: Effort }
+
+internal type Plan {
+  pub readonly turns: List<Turn>,
+  pub readonly unspent: Effort,
+  runners: List<Runner>,
+  miss_chances: List<F64>,  // For each target, the chance that no solver has reached it yet.
+}
+
+// How far the plan has taken one solver.
+type Runner {
+  solver: Text,
+  given: Effort,
+  successes: List<Success>,  // In order of effort.
+  passed: Size,              // How many of those the plan has already paid for.
+  pending: List<Int>,        // For each target, the runs that haven't reached it yet.
+}
+
+type Success { effort: Effort, target: Size }
+
+// A possible next turn, and how many new targets it's expected to reach.
+type Offer { solver: Size, effort: Effort, gain: F64 }
+
+internal fn Plan.new(profiles: [Profile], target_count: Size, budget: Effort) -> Plan {
+  Plan {
+    turns: [],
+    unspent: budget,
+    runners: profiles.map(profile => Runner(profile)),
+    miss_chances: List.filled(target_count, 1.0),
+  }
+}
+
+// Takes the best offer until nothing that's affordable would reach another target.
+internal fn Plan.fill(edit self) {
+  while @best_offer() is some(offer) { @give(offer.solver, offer.effort) }
+}
+
+internal fn Plan.give(edit self, solver: Size, effort: Effort) {
+  require effort <= @unspent
+
+  @runners[solver].advance(effort, edit @miss_chances)
+  @unspent -= effort
+
+  name = @runners[solver].solver
+  if @turns.last()?.solver == name {
+    @turns[@turns.size - 1].effort += effort
+  } else {
+    @turns.push(Turn { solver: name, effort })
+  }
+}
+
+// Tries every length of turn, since a slow start can hide the best rate.
+fn Plan.best_offer(self) -> Offer? {
+  var best: Offer? = none
+  for solver, runner in @runners {
+    var gain = 0.0
+    for success in runner.successes[runner.passed..] {
+      effort = success.effort - runner.given
+      if effort > @unspent { break }
+      gain += @miss_chances[success.target] / F64(runner.pending[success.target])
+      offer = Offer { solver, effort, gain }
+      if offer.beats(best) { best = offer }
+    }
+  }
+
+  best
+}
+
+// A turn that takes no effort has an infinite rate. Between equal rates, the larger gain wins.
+fn Offer.beats(self, other: Offer?) -> Bool {
+  rival = other else return @gain > 0.0
+  @rate() > rival.rate() or (@rate() == rival.rate() and @gain > rival.gain)
+}
+
+fn Offer.rate(self) -> F64 { @gain / F64(@effort) }
+
+fn Runner.new(profile: Profile) -> Runner {
+  var successes = List<Success>()
+  for target, trials in profile.trials {
+    successes.append(trials.successes().map(effort => Success { effort, target }))
+  }
+
+  successes.sort_by_int(success => success.effort)
+  Runner { solver: profile.solver, given: 0, successes, passed: 0, pending: profile.run_counts() }
+}
+
+fn Runner.advance(edit self, effort: Effort, edit miss_chances: List<F64>) {
+  @given += effort
+  while @successes.get(@passed) is some(success) and success.effort <= @given {
+    edit pending = @pending[success.target]
+    miss_chances[success.target] *= F64(pending - 1) / F64(pending)
+    pending -= 1
+    @passed += 1
+  }
+}

@@ -1,0 +1,56 @@
+import profiles { Division, Effort }
+import ./helpers { across, compare_on_best, run_of, solving }
+
+fn turns_of(division: Division) -> List<(Text, Effort)> {
+  division.turns.map(turn => (turn.solver, turn.effort))
+}
+
+test "effort goes first where it reaches the most for the least, and a solver can be resumed" {
+  runs = across("a", [1, 2, none, 60]) + across("b", [30, 30, 10, none])
+  division = compare_on_best(runs).divide(100)
+  expect turns_of(division) == [("a", 2), ("b", 10), ("a", 58)]
+  expect (division.unspent, division.share) == (30, 1.0)
+  expect (division.effort_for("a"), division.effort_for("b")) == (60, 10)
+}
+
+test "a turn that doesn't fit is passed over for one that does" {
+  runs = across("a", [1, none, none, none, none])
+    + across("b", [none, 10, 10, 10, none])
+    + across("c", [none, none, none, none, 9])
+
+  expect turns_of(compare_on_best(runs).divide(11)) == [("a", 1), ("b", 10)]
+  expect turns_of(compare_on_best(runs).divide(9)) == [("a", 1)]
+}
+
+test "a slow start doesn't hide a good rate" {
+  runs = across("a", [10, 11, 12, none]) + across("b", [none, none, none, 6])
+  expect turns_of(compare_on_best(runs).divide(18)) == [("a", 12), ("b", 6)]
+}
+
+test "a solver that adds nothing isn't run" {
+  division = compare_on_best(across("a", [5, 5]) + across("b", [3, none])).divide(100)
+  expect turns_of(division) == [("a", 5)]
+  expect division.effort_for("b") is none
+}
+
+test "unreliable solvers back each other up" {
+  runs = [
+    solving("a", "p", 5),
+    solving("a", "p", none),
+    solving("b", "p", none),
+    solving("b", "p", 7),
+  ]
+  division = compare_on_best(runs).divide(12)
+  expect turns_of(division) == [("a", 5), ("b", 7)] and division.share == 0.75
+}
+
+test "no effort is spent on the hope that a cut-off run would have succeeded" {
+  runs = [solving("a", "p", 5), run_of("a", "p", [], :cut_off, 20)]
+  division = compare_on_best(runs).divide(Int.max_value())
+  expect turns_of(division) == [("a", 5)] and division.share == 0.5
+}
+
+test "a budget of 0 buys only what takes no effort" {
+  division = compare_on_best(across("a", [1, 1]) + across("b", [0, none])).divide(0)
+  expect turns_of(division) == [("b", 0)] and division.share == 0.5
+}
