@@ -16,7 +16,15 @@ pub fn Division.effort_for(self, solver: Str) -> Effort? {
 
 // Divides the effort that's available for one problem, for use on problems like those compared.
 pub fn Comparison.divide(self, budget: Effort) -> Division {
-  @completed(Plan(@profiles, @target_count(), budget))
+  greedy = @completed(Plan(@profiles, @target_count(), budget))
+  shares = @profiles.map(profile => profile.tally(budget).share)
+  best = shares.find_max_by(share => share) else panic("a comparison has a solver")
+  if greedy.share >= shares[best] { return greedy }
+
+  // Cheap gains left too little for a solver that would have done better alone, so it goes first.
+  var plan = Plan(@profiles, @target_count(), budget)
+  plan.give_all_it_can_use(best)
+  @completed(plan)
 }
 
 fn Comparison.completed(self, take plan: Plan) -> Division {

@@ -44,7 +44,17 @@ internal fn Plan.fill(edit self) {
   while @best_offer() is some(offer) { @give(offer.solver, offer.effort) }
 }
 
-internal fn Plan.give(edit self, solver: Size, effort: Effort) {
+// Takes a solver as far as its last success that's affordable.
+internal fn Plan.give_all_it_can_use(edit self, solver: Size) {
+  runner = @runners[solver]
+  last = runner.successes[runner.passed..].last_where(
+    success => success.effort - runner.given <= @unspent
+  ) else return
+
+  @give(solver, last.effort - runner.given)
+}
+
+fn Plan.give(edit self, solver: Size, effort: Effort) {
   require effort <= @unspent
 
   @runners[solver].advance(effort, edit @miss_chances)

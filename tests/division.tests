@@ -54,3 +54,16 @@ test "a budget of 0 buys only what takes no effort" {
   division = compare_on_best(across("a", [1, 1]) + across("b", [0, none])).divide(0)
   expect turns_of(division) == [("b", 0)] and division.share == 0.5
 }
+
+test "a cheap gain isn't taken if it would crowd out the best single solver" {
+  runs = across("cheap", [1, none, none, none]) + across("thorough", [none, 100, 100, 100])
+  division = compare_on_best(runs).divide(100)
+  expect turns_of(division) == [("thorough", 100)] and division.share == 0.75
+}
+
+test "what the best single solver leaves is still handed out" {
+  runs = across("cheap", [1, 6, none, none, none]) + across("thorough", [none, none, 100, 100, 100])
+  division = compare_on_best(runs).divide(102)
+  expect turns_of(division) == [("thorough", 100), ("cheap", 1)]
+  expect (division.unspent, division.share) == (1, 0.8)
+}
