@@ -1,0 +1,98 @@
+// A slow, plain version of the package, written from its description. It calls none of its code.
+
+import profiles { Goal, Point, Problem, Run }
+
+pub data Study {
+  problems: List<Problem>,
+  solvers: List<Text>,
+  runs: List<Run>,
+  gaps: List<profiles.Gap>,
+}
+
+// One target, whose value is none if its problem has no valid solution.
+pub data Target { problem: Problem, value: F64? }
+
+// Shares are counted in this many parts of a target, which up to 6 runs divide evenly.
+const parts = 60
+
+fn is_better(goal: Goal, a: F64, b: F64) -> Bool {
+  if goal == :minimize { a < b } else { a > b }
+}
+
+fn valid_points(run: Run) -> List<Point> {
+  run.history.filter(
+    point => point.is_valid and point.value.is_finite() and point.effort <= run.spent
+  )
+}
+
+fn best_first(goal: Goal, values: [F64]) -> List<F64> {
+  if goal == :minimize { values.sorted() } else { values.sorted().reversed() }
+}
+
+// The best value that a run had by this budget.
+fn incumbent(run: Run, goal: Goal, budget: Int) -> F64? {
+  values = valid_points(run).filter(point => point.effort <= budget).map(point => point.value)
+  ranked = best_first(goal, values)
+  try ranked.first()
+}
+
+fn Study.target_value(self, problem: Problem, gap: F64) -> F64? {
+  runs = @runs.filter(run => run.problem == problem.name and not valid_points(run).is_empty())
+  if runs.is_empty() { return none }
+
+  starts = runs.filter_map(run => {
+    efforts = valid_points(run).map(point => point.effort)
+    incumbent(run, problem.goal, try efforts.min())
+  })
+
+  baseline = problem.baseline else best_first(problem.goal, starts)[starts.size / 2]
+  ends = runs.filter_map(run => incumbent(run, problem.goal, run.spent))
+  best = best_first(problem.goal, ends + [baseline, problem.best_known else baseline])[0]
+  best + gap * (baseline - best)
+}
+
+pub fn Study.targets(self) -> List<Target> {
+  @problems.flat_map(problem => @gaps.map(gap => Target {
+    problem,
+    value: @target_value(problem, gap),
+  }))
+}
+
+pub fn Study.runs_at(self, solver: Str, target: Target) -> List<Run> {
+  @runs.filter(run => run.solver == solver and run.problem == target.problem.name)
+}
+
+pub fn has_reached(run: Run, target: Target, budget: Int) -> Bool {
+  wanted = target.value else return false
+  had = incumbent(run, target.problem.goal, budget) else return false
+  not is_better(target.problem.goal, wanted, had)
+}
+
+pub fn is_undecided(run: Run, target: Target, budget: Int) -> Bool {
+  run.ending == :cut_off and run.spent < budget and not has_reached(run, target, budget)
+}
+
+// The part of a solver's runs at a target that pass a test.
+pub fn Study.score(self, solver: Str, target: Target, passes: fn(Run) -> Bool) -> Int {
+  runs = @runs_at(solver, target)
+  runs.count(run => passes(run)) * parts / runs.size
+}
+
+pub fn Study.share_of(self, score: Int) -> F64 {
+  F64(score) / F64(parts * @problems.size * @gaps.size)
+}
+
+// The expected share when each solver that has an effort runs once, for that long.
+pub fn Study.joint_share(self, targets: [Target], efforts: Map<Text, Int>) -> F64 {
+  chances = targets.map(target => {
+    var missed = 1.0
+    for solver, effort in efforts {
+      missed *= 1.0
+        - F64(@score(solver, target, run => has_reached(run, target, effort))) / F64(parts)
+    }
+
+    1.0 - missed
+  })
+
+  chances.sum() / F64(targets.size)
+}
