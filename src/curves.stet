@@ -8,13 +8,27 @@ type Event { budget: Effort, is_success: Bool, trials_at: Size }
 // Returns the tally at a budget of 0, and then at each budget where it changes. Each one holds
 // until the next, so draw them as steps.
 pub fn Profile.curve(self) -> List<Tally> {
+  claim result.size > 0 and result[0].budget == 0
+  claim every step in result { step.attempts == @trials.sum(trials => trials.outcomes.size) }
+  claim every step in result { step.reached == @successes_by(step.budget) }
+  claim every at in 1..result.size {
+    result[at - 1].budget < result[at].budget and result[at - 1].reached <= result[at].reached
+  }
+
   scale = Scale(@run_counts(), @trials.size)
   worths = @trials.map(trials => scale.worth(trials))
   var tally = @empty_tally(), score = scores.zero(), best_case = scores.zero()
   var curve = List<Tally>()
 
-  for event in @events() {
+  events = @events()
+  for at, event in events {
+    invariant tally.reached == events[..at].count(each => each.is_success)
+    invariant every each in events[..at] { each.budget <= tally.budget }
+    invariant every each in events[at..] { each.budget >= tally.budget }
+    invariant every step in curve { step.reached == @successes_by(step.budget) }
+
     if event.budget > tally.budget {
+      proof count_up_to(events, at, tally.budget)
       curve.push(tally)
       tally.budget = event.budget
     }
@@ -32,6 +46,7 @@ pub fn Profile.curve(self) -> List<Tally> {
     tally.best_case_share = scale.share(best_case)
   }
 
+  proof count_up_to(events, events.size, tally.budget)
   curve.push(tally)
   curve
 }
@@ -49,6 +64,11 @@ fn Profile.empty_tally(self) -> Tally {
 
 // In order of budget.
 fn Profile.events(self) -> List<Event> {
+  claim result.sorted((a, b) => a.budget < b.budget)
+  claim every budget: Int {
+    result.count(event => event.is_success and event.budget <= budget) == @successes_by(budget)
+  }
+
   var events = List<Event>()
   for trials_at, trials in @trials {
     events.append(trials.outcomes.filter_map(outcome => event_of(outcome, trials_at)))
@@ -66,4 +86,14 @@ fn event_of(outcome: Outcome, trials_at: Size) -> Event? {
     :cut_off(cutoff) => Event { budget: try cutoff.checked_add(1), is_success: false, trials_at }
     :missed(_) => none
   }
+}
+
+// If the events up to a budget are just those before `at`, then so are the successes.
+proof fn count_up_to(events: [Event], at: Int, budget: Int) {
+  require 0 <= at <= events.size
+  require every event in events[..at] { event.budget <= budget }
+  require every event in events[at..] { event.budget > budget }
+
+  claim events.count(event => event.is_success and event.budget <= budget)
+    == events[..at].count(event => event.is_success)
 }

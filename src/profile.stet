@@ -14,7 +14,7 @@ pub type Profile {
 
   // One for each problem and gap, in the order that they were given.
   pub readonly trials: List<Trials>,
-}
+} where trials.size > 0
 
 // How a solver's runs ended, and how many of its points didn't count.
 pub data Summary { runs: Size, cut_off: Size, failed: Size, invalid_points: Int, late_points: Int }
@@ -69,6 +69,11 @@ fn summarize(runs: [Run]) -> Summary {
 
 // Counts the targets that were reached with no more than this much effort in each run.
 pub fn Profile.tally(self, budget: Effort) -> Tally {
+  claim result.budget == budget
+  claim result.attempts == @trials.sum(trials => trials.outcomes.size)
+  claim result.reached == @successes_by(budget)
+  claim result.reached + result.undecided <= result.attempts
+
   scale = Scale(@run_counts(), @trials.size)
   reached = scores.total(@scores_at(budget, scale))
   undecided =
@@ -91,4 +96,20 @@ internal fn Profile.run_counts(self) -> List<Int> { @trials.map(trials => trials
 // What the solver has scored on each target by this budget.
 internal fn Profile.scores_at(self, budget: Effort, scale: Scale) -> List<Score> {
   @trials.map(trials => scale.worth(trials).mul_int(trials.reached_by(budget)))
+}
+
+pub proof fn more_budget_never_reaches_less(profile: Profile, less: Effort, more: Effort) {
+  require less <= more
+
+  claim profile.successes_by(less) <= profile.successes_by(more)
+}
+
+// The claims are written in terms of these definitions.
+
+pub spec fn Profile.successes_by(self, budget: Int) -> Int {
+  @trials.sum(trials => trials.outcomes.count(outcome => is_success_by(outcome, budget)))
+}
+
+spec fn is_success_by(outcome: Outcome, budget: Int) -> Bool {
+  outcome is :reached(effort) and effort <= budget
 }
