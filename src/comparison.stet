@@ -4,10 +4,10 @@ part complements, division, leads
 
 import ./greedy { Plan, Turn }
 import ./profile { Profile, Tally }
-import ./refusals { Refusal, check_input }
-import ./runs { Effort, Run }
+import ./refusals { Refusal, check_input, have_own_names }
+import ./runs { Effort, Run, counts }
 import ./scores { Scale, Score }
-import ./targets { Gap, Problem, Targets, derive }
+import ./targets { Gap, Problem, Targets, are_sound, derive }
 
 pub type Comparison {
   // By the problem's name. A problem has none if nobody found a valid solution to it.
@@ -15,9 +15,29 @@ pub type Comparison {
 
   // In the order of the solvers' names.
   pub readonly profiles: List<Profile>,
-}
+} where profiles.size > 0
 
 pub fn compare(problems: [Problem], runs: [Run], gaps: [Gap]) -> Comparison fails Refusal {
+  claim if succeeds { are_derived(result.targets, problems, runs) }
+  claim if succeeds {
+    every run in runs { problems.any(problem => problem.name == run.problem) }
+  }
+
+  claim if succeeds {
+    every run in runs { result.profiles.any(profile => profile.solver == run.solver) }
+  }
+
+  claim if succeeds {
+    every profile in result.profiles {
+      profile.tells_of(
+        runs.filter(run => run.solver == profile.solver),
+        problems,
+        result.targets,
+        gaps,
+      )
+    }
+  }
+
   check_input(problems, runs, gaps)
   targets = derive_all(problems, runs, gaps)
 
@@ -31,6 +51,10 @@ pub fn compare(problems: [Problem], runs: [Run], gaps: [Gap]) -> Comparison fail
 }
 
 fn derive_all(problems: [Problem], runs: [Run], gaps: [Gap]) -> Map<Text, Targets> {
+  proved require have_own_names(problems)
+
+  claim are_derived(result, problems, runs)
+
   by_problem = runs.group_by(run => run.problem)
   var targets = Map<Text, Targets>()
   for problem in problems {
@@ -50,3 +74,19 @@ pub fn Comparison.profile(self, solver: Str) -> read Profile? {
 
 // Every profile lists the same targets, in the same order.
 fn Comparison.target_count(self) -> Size { @profiles[0].trials.size }
+
+// A problem has sound targets, from its own runs alone, unless none of those has a valid solution.
+spec fn are_derived(targets: Map<Text, Targets>, problems: [Problem], runs: [Run]) -> Bool {
+  every problem in problems {
+    is_derived(targets.get(problem.name), problem, runs.filter(run => run.problem == problem.name))
+  }
+}
+
+spec fn is_derived(targets: Targets?, problem: Problem, runs: [Run]) -> Bool {
+  is_solved = runs.any(run => run.history.any(point => counts(run, point)))
+  if targets is some(derived) {
+    is_solved and are_sound(derived, problem, runs)
+  } else {
+    not is_solved
+  }
+}

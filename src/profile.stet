@@ -42,6 +42,10 @@ internal fn Profile.new(
   targets: Map<Text, Targets>,
   gaps: [Gap],
 ) -> Profile fails Refusal {
+  claim if succeeds {
+    result.solver == solver and result.tells_of(runs, problems, targets, gaps)
+  }
+
   by_problem = runs.group_by(run => run.problem)
   var trials = List<Trials>()
   for problem in problems {
@@ -105,6 +109,35 @@ pub proof fn more_budget_never_reaches_less(profile: Profile, less: Effort, more
 }
 
 // The claims are written in terms of these definitions.
+
+// For each problem and gap in turn, the profile has the true outcome of every run on that problem.
+pub spec fn Profile.tells_of(
+  self,
+  runs: [Run],
+  problems: [Problem],
+  targets: Map<Text, Targets>,
+  gaps: [Gap],
+) -> Bool {
+  @trials.size == problems.size * gaps.size and every at, trials in @trials {
+    belongs_at(trials, problems[at / gaps.size], at % gaps.size, runs, targets)
+  }
+}
+
+spec fn belongs_at(
+  trials: Trials,
+  problem: Problem,
+  gap_at: Int,
+  runs: [Run],
+  targets: Map<Text, Targets>,
+) -> Bool {
+  trials.problem == problem.name
+    and trials.tells_of(runs.filter(run => run.problem == problem.name), problem.goal)
+    and if targets.get(problem.name) is some(derived) {
+      0 <= gap_at < derived.values.size and identical(trials.target, some(derived.values[gap_at]))
+    } else {
+      trials.target is none
+    }
+}
 
 pub spec fn Profile.successes_by(self, budget: Int) -> Int {
   @trials.sum(trials => trials.outcomes.count(outcome => is_success_by(outcome, budget)))

@@ -28,6 +28,11 @@ Refusal is Shown {
 }
 
 internal fn check_input(problems: [Problem], runs: [Run], gaps: [Gap]) fails Refusal {
+  claim if succeeds { have_own_names(problems) }
+  claim if succeeds {
+    every run in runs { problems.any(problem => problem.name == run.problem) }
+  }
+
   if runs.is_empty() { fail :no_runs }
   if gaps.is_empty() { fail :no_gaps }
 
@@ -45,5 +50,11 @@ internal fn check_input(problems: [Problem], runs: [Run], gaps: [Gap]) fails Ref
     if run.ending is not :cut_off and run.history.any(point => point.effort > run.spent) {
       fail :point_after_end(at)
     }
+  }
+}
+
+pub spec fn have_own_names(problems: [Problem]) -> Bool {
+  every at, problem in problems {
+    every earlier in problems[..at] { earlier.name != problem.name }
   }
 }

@@ -46,14 +46,7 @@ internal fn Run.solutions(self) -> List<Point> {
 }
 
 pub fn Run.outcome(self, goal: Goal, target: F64) -> Outcome {
-  claim (result is :reached(_)) == @history.any(point => reaches(self, point, goal, target))
-  claim if result is :reached(effort) {
-    @history.any(point => reaches(self, point, goal, target) and point.effort == effort)
-      and @history.all(point => not reaches(self, point, goal, target) or point.effort >= effort)
-  }
-
-  claim if result is :cut_off(effort) { @ending is :cut_off and effort == @spent }
-  claim if result is :missed(effort) { @ending is not :cut_off and effort == @spent }
+  claim is_true_of(result, self, goal, target)
 
   good_enough = @solutions().filter(point => goal.cost(point.value) <= goal.cost(target))
   first = good_enough.min_by(point => point.effort) else return @shortfall()
@@ -78,6 +71,22 @@ pub spec fn is_no_worse(goal: Goal, value: F64, other: F64) -> Bool {
   if goal is :minimize { value <= other } else { value >= other }
 }
 
-pub spec fn reaches(run: Run, point: Point, goal: Goal, target: F64) -> Bool {
-  counts(run, point) and is_no_worse(goal, point.value, target)
+pub spec fn reaches(run: Run, point: Point, goal: Goal, target: F64?) -> Bool {
+  counts(run, point) and target is some(value) and is_no_worse(goal, point.value, value)
+}
+
+// A success is at the earliest point that reaches the target, and any other outcome has no such
+// point.
+pub spec fn is_true_of(outcome: Outcome, run: Run, goal: Goal, target: F64?) -> Bool {
+  never_reached = every point in run.history { not reaches(run, point, goal, target) }
+  match outcome {
+    :reached(effort) => (any point in run.history {
+      reaches(run, point, goal, target) and point.effort == effort
+    })
+      and every point in run.history {
+        not reaches(run, point, goal, target) or point.effort >= effort
+      }
+    :cut_off(effort) => never_reached and run.ending is :cut_off and effort == run.spent
+    :missed(effort) => never_reached and run.ending is not :cut_off and effort == run.spent
+  }
 }

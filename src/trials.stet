@@ -1,6 +1,6 @@
 // How often and how soon one solver reached one target.
 
-import ./runs { Effort, Goal, Outcome, Run }
+import ./runs { Effort, Goal, Outcome, Run, is_true_of }
 import ./targets { Gap }
 
 // One solver's attempts at one target of one problem.
@@ -13,6 +13,11 @@ pub type Trials {
 
 internal fn Trials.new(problem: Str, goal: Goal, gap: Gap, target: F64?, runs: [Run]) -> Trials {
   require runs.size > 0
+
+  claim result.problem == problem
+    and identical(result.gap, gap)
+    and identical(result.target, target)
+  claim result.tells_of(runs, goal)
 
   outcomes = runs.map(run => {
     if target is some(value) { run.outcome(goal, value) } else { run.shortfall() }
@@ -59,4 +64,10 @@ fn effort_of(outcome: Outcome) -> Effort {
   match outcome {
     :reached(effort) | :cut_off(effort) | :missed(effort) => effort
   }
+}
+
+// Each of these runs has its own outcome, and it's the true one.
+pub spec fn Trials.tells_of(self, runs: [Run], goal: Goal) -> Bool {
+  @outcomes.size == runs.size
+    and every at, run in runs { is_true_of(@outcomes[at], run, goal, @target) }
 }
