@@ -16,6 +16,8 @@ pub fn Division.effort_for(self, solver: Str) -> Effort? {
 
 // Divides the effort that's available for one problem, for use on problems like those compared.
 pub fn Comparison.divide(self, budget: Effort) -> Division {
+  claim result.turns.sum(turn => turn.effort) + result.unspent == budget
+
   greedy = @completed(Plan(@profiles, @target_count(), budget))
   shares = @profiles.map(profile => profile.tally(budget).share)
   best = shares.find_max_by(share => share) else panic("a comparison has a solver")

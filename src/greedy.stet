@@ -10,11 +10,13 @@ import ./runs { Effort }
 pub data Turn { solver: Text, effort: Effort }
 
 internal type Plan {
+  pub readonly budget: Effort,
   pub readonly turns: List<Turn>,
   pub readonly unspent: Effort,
   runners: List<Runner>,
   miss_chances: List<F64>,  // For each target, the chance that no solver has reached it yet.
 }
+  claim @turns.sum(turn => turn.effort) + @unspent == @budget
 
 // How far the plan has taken one solver.
 type Runner {
@@ -32,6 +34,7 @@ type Offer { solver: Size, effort: Effort, gain: F64 }
 
 internal fn Plan.new(profiles: [Profile], target_count: Size, budget: Effort) -> Plan {
   Plan {
+    budget,
     turns: [],
     unspent: budget,
     runners: profiles.map(profile => Runner(profile)),
@@ -55,7 +58,7 @@ internal fn Plan.give_all_it_can_use(edit self, solver: Size) {
 }
 
 fn Plan.give(edit self, solver: Size, effort: Effort) {
-  require effort <= @unspent
+  proved require effort <= @unspent
 
   @runners[solver].advance(effort, edit @miss_chances)
   @unspent -= effort
@@ -70,6 +73,8 @@ fn Plan.give(edit self, solver: Size, effort: Effort) {
 
 // Tries every length of turn, since a slow start can hide the best rate.
 fn Plan.best_offer(self) -> Offer? {
+  claim if result is some(offer) { offer.effort <= @unspent }
+
   var best: Offer? = none
   for solver, runner in @runners {
     var gain = 0.0

@@ -52,9 +52,19 @@ fn Comparison.names_of(self, solvers: [Size]) -> List<Text> {
 
 // Returns the leaders' positions.
 fn leading(tallies: [Tally]) -> List<Size> {
+  claim every solver in result { solver < tallies.size }
+  claim every solver, tally in tallies {
+    result.has(solver)
+      == (tally.share > 0.0 and not tallies.any(other => other.share > tally.share))
+  }
+
   top = top_share(tallies)
   var leaders = List<Size>()
   for solver, tally in tallies {
+    invariant every leader in leaders {
+      leader < solver and tallies[leader].share == top and top > 0.0
+    }
+
     if top > 0.0 and tally.share == top { leaders.push(solver) }
   }
 
@@ -62,6 +72,9 @@ fn leading(tallies: [Tally]) -> List<Size> {
 }
 
 fn top_share(tallies: [Tally]) -> F64 {
+  claim not tallies.any(tally => tally.share > result)
+  claim result == 0.0 or (result > 0.0 and tallies.any(tally => tally.share == result))
+
   var top = 0.0
   for tally in tallies {
     if tally.share > top { top = tally.share }
