@@ -72,6 +72,18 @@ pub fn Comparison.profile(self, solver: Str) -> read Profile? {
   @profiles.first_where(profile => profile.solver == solver)
 }
 
+// Narrows the comparison to some of its problems, with the same targets. Returns none if there are
+// no names, or if one of them isn't a problem here.
+pub fn Comparison.only(self, problems: [Str]) -> Comparison? {
+  names = Set.of(problems)
+  known = Set.of(@profiles[0].trials.map(trials => trials.problem[..]))
+  if names.is_empty() or not known.has_all(names) { return none }
+
+  var targets = copy @targets
+  targets.retain((name, _) => names.has(name))
+  Comparison { targets, profiles: @profiles.map(profile => profile.only(names)) }
+}
+
 // Every profile lists the same targets, in the same order.
 fn Comparison.target_count(self) -> Size { @profiles[0].trials.size }
 

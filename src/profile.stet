@@ -10,14 +10,23 @@ import ./trials { Trials }
 
 pub type Profile {
   pub readonly solver: Text,
-  pub readonly summary: Summary,
+
+  // One for each problem, in the order that they were given.
+  pub readonly summaries: List<Summary>,
 
   // One for each problem and gap, in the order that they were given.
   pub readonly trials: List<Trials>,
 } where trials.size > 0
 
-// How a solver's runs ended, and how many of its points didn't count.
-pub data Summary { runs: Size, cut_off: Size, failed: Size, invalid_points: Int, late_points: Int }
+// How a solver's runs on a problem ended, and how many of their points didn't count.
+pub data Summary {
+  problem: Text,
+  runs: Size,
+  cut_off: Size,
+  failed: Size,
+  invalid_points: Int,
+  late_points: Int,
+}
 
 // Where a solver stands at some budget. An attempt is one run's try at one target.
 pub data Tally {
@@ -47,22 +56,24 @@ internal fn Profile.new(
   }
 
   by_problem = runs.group_by(run => run.problem)
-  var trials = List<Trials>()
+  var summaries = List<Summary>(), trials = List<Trials>()
   for problem in problems {
     repeats = by_problem.get(problem.name)
       else fail :missing_runs(Pairing { solver, problem: problem.name })
 
+    summaries.push(summarize(problem.name, repeats))
     for at, gap in gaps {
       target = targets.get(problem.name).map(derived => derived.values[at])
       trials.push(Trials(problem.name, problem.goal, gap, target, repeats))
     }
   }
 
-  Profile { solver, summary: summarize(runs), trials }
+  Profile { solver, summaries, trials }
 }
 
-fn summarize(runs: [Run]) -> Summary {
+fn summarize(problem: Str, runs: [Run]) -> Summary {
   Summary {
+    problem,
     runs: runs.size,
     cut_off: runs.count(run => run.ending is :cut_off),
     failed: runs.count(run => run.ending is :failed),
@@ -90,6 +101,14 @@ pub fn Profile.tally(self, budget: Effort) -> Tally {
     undecided: @trials.sum(trials => trials.undecided_at(budget)),
     share: scale.share(reached),
     best_case_share: scale.share(reached.add(undecided)),
+  }
+}
+
+internal fn Profile.only(self, problems: Set<Str>) -> Profile {
+  Profile {
+    solver: @solver,
+    summaries: @summaries.filter(summary => problems.has(summary.problem)),
+    trials: @trials.filter(trials => problems.has(trials.problem)),
   }
 }
 

@@ -1,5 +1,5 @@
 import profiles { Pairing, Point, Problem, Refusal, Summary, compare }
-import ./helpers { problems_named, run_of }
+import ./helpers { across, compare_on_best, problems_named, run_of }
 
 test "every solver is measured against the same targets" {
   runs = [run_of("slow", "p", [(1, 10.0), (50, 0.0)]), run_of("fast", "p", [(1, 10.0), (2, 4.0)])]
@@ -41,8 +41,8 @@ test "the summary shows the endings, and the points that didn't count" {
     run_of("a", "p", [], :failed),
     run_of("a", "p", []),
   ]
-  expect compare(problems_named(["p"]), runs).profiles[0].summary
-    == Summary { runs: 4, cut_off: 1, failed: 2, invalid_points: 2, late_points: 1 }
+  expect compare(problems_named(["p"]), runs).profiles[0].summaries
+    == [Summary { problem: "p", runs: 4, cut_off: 1, failed: 2, invalid_points: 2, late_points: 1 }]
 }
 
 test "input that can't be compared fairly is refused" {
@@ -66,4 +66,17 @@ test "a solver can't skip a problem" {
   })
 
   expect "{Refusal.missing_runs(Pairing { solver: "b", problem: "q" })}" == "b has no run on q"
+}
+
+test "narrowing to some problems is like comparing only their runs" {
+  runs = across("a", [5, 9, none]) + across("b", [7, 3, 4])
+  narrowed = try compare_on_best(runs).only(["p2", "p0"])
+  expect narrowed == compare_on_best(runs.filter(run => run.problem != "p1"))
+}
+
+test "narrowing needs problems that were compared" {
+  comparison = compare_on_best(across("a", [5, none]))
+  expect comparison.only(["p1"]) is not none
+  expect comparison.only(["p1", "other"]) is none
+  expect comparison.only([]) is none
 }
