@@ -31,7 +31,7 @@ pub type Outcome =
 internal fn Goal.cost(self, value: F64) -> F64 {
   match self {
     :minimize => value
-    :maximize => -value
+    :maximize => if value == 0.0 { 0.0 } else { -value }  // A target of -0 would print oddly.
   }
 }
 

@@ -64,3 +64,8 @@ test "a smaller gap never gives an easier target" (a: Finite, b: Finite, one: Ga
   loose = part_way(low, high, max(one, other))
   expect low <= tight <= loose <= high
 }
+
+test "a target of zero has no minus sign" {
+  targets = try derive(highest, [run_of([-5.0, 5.0])], [0.5])
+  expect targets.values[0].bits() == 0
+}
