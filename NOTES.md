@@ -21,3 +21,21 @@ SPEC.md is a brief, so these were decided here. The owner may want them otherwis
 5. A solver is called the leader only where nobody is ahead of it, and a tie is shown as a tie.
 6. A division of effort never spends more than the budget.
 7. A division of effort never does worse than giving the whole budget to one solver.
+
+## Other rules
+- Of two middle first values, the baseline is the worse. Of a run's points at its first effort, the
+  best is its first value.
+- A valid value that beats `best_known` replaces it. If nothing beats a given `baseline`, every
+  target is that baseline.
+- Targets that come out equal are all kept, so that each problem has as many as any other.
+- A problem with no valid solution has no targets, and counts as a miss for each gap for everyone.
+- A finished or failed run with a point after its end is refused. So are no runs, no gaps, a problem
+  that's listed twice, and a run on one that isn't listed.
+- A finished or failed run is never undecided, however early it ended.
+- Solvers are listed in the byte order of their names, which also breaks ties in a division.
+- Solvers tie when their exact shares round to the same float. Nobody leads while every share is 0.
+- The median effort is over all runs, so there's none if fewer than half reached the target.
+- A division never takes a solver past its last recorded success. A turn of 0 effort means that the
+  solver's starting point already reaches a target.
+- If the greedy turns would do worse than the best single solver, that solver goes first, and what
+  it leaves is handed out greedily.

@@ -1,3 +1,102 @@
 # profiles
-A Stet package that compares optimizers across problems and budgets, from their improvement
-histories. SPEC.md says what it's for.
+A Stet package that compares optimizers across problems and budgets. You give it repeated runs, each
+a history of effort spent and value reached. It derives quality targets for each problem, and tells
+you how often and how soon each solver reaches them, where the leader changes, which solvers
+complement each other, and how to divide a budget among them.
+
+Add it to your project with `stet add PATH/TO/THIS/FOLDER lab/profiles`.
+
+```stet
+import lab/profiles { Point, Problem, Run }
+
+fn main() {
+  runs = [
+    Run {
+      solver: "quick",
+      problem: "route",
+      history: [Point { effort: 1, value: 200.0 }, Point { effort: 5, value: 130.0 }],
+      ending: :finished,
+      spent: 5,
+    },
+    Run {
+      solver: "thorough",
+      problem: "route",
+      history: [Point { effort: 20, value: 200.0 }, Point { effort: 80, value: 100.0 }],
+      ending: :cut_off,
+      spent: 100,
+    },
+  ]
+
+  comparison = profiles.compare([Problem { name: "route", goal: :minimize }], runs)
+  for lead in comparison.leads() { Console.print("from {lead.start}: {lead.leaders.join(", ")}") }
+
+  for turn in comparison.divide(50).turns { Console.print("run {turn.solver} for {turn.effort}") }
+}
+```
+Nobody leads at first, `quick` leads from 5 and `thorough` from 80, and a budget of 50 is best spent
+by running `quick` for 5. demo/main.stet prints a fuller report.
+
+## What goes in
+- **Effort** is a whole number from 0, in any one unit, such as evaluations or milliseconds. Check a
+  number from outside with `Effort.of(n)`, and likewise `Gap.of` and `Finite.of`.
+- **A run** ends as `:finished`, `:cut_off` or `:failed`. Its history may be empty or unsorted. Every
+  solver needs at least one run on every problem, so record a crash at startup as a failed run.
+- **A point** doesn't count if it has `is_valid: false`, if its value is infinite or NaN, or if it
+  came after the run's cutoff.
+- **Targets** are `best + gap * (baseline - best)`. The best is the best valid value of any run, and
+  the baseline is the median of the runs' first valid values. The gaps are 0.5, 0.1, 0.01, 0.001 and
+  0.0001 unless you pass your own. Adding runs can move the targets, so to hold them still, give the
+  Problem its `best_known` and `baseline`.
+
+## What comes out
+`compare(problems, runs, gaps)` returns a Comparison, or fails with a Refusal that says what's wrong.
+
+| Call or field | What it gives |
+|-|-|
+| `comparison.targets` | Each problem's targets, by its name |
+| `comparison.profiles`, `profile(solver)` | Each solver's Profile |
+| `comparison.leads()`, `leaders_at(budget)` | The budgets where the leaders change, and where cutoffs put a lead in doubt |
+| `comparison.complements(budget)` | Pairs of solvers, by how much choosing between them for each target gains over the better one |
+| `comparison.divide(budget)` | Turns of effort, what's left unspent, and the expected share of the targets |
+| `comparison.only(problems)` | The same comparison, on some of its problems |
+| `profile.tally(budget)` | The attempts, how many were reached or are undecided, and the share |
+| `profile.curve()` | The tally at each budget where it changes |
+| `profile.trials` | For each target, every run's outcome, `median_effort()` and `expected_effort()` |
+| `profile.summaries` | For each problem, the runs that were cut off or failed, and the points that didn't count |
+
+An *attempt* is one run's try at one target. A *share* is the part of the attempts that succeeded,
+with every problem weighing the same however often it was run. Past its cutoff, an attempt that fell
+short is *undecided*. It still counts against `share`, and `best_case_share` shows how much of a
+difference that could make.
+
+A division keeps giving the next turn to the solver that adds the most share for its effort. It
+assumes that each solver runs once, can be paused and resumed, and is independent of the others. It's
+a heuristic, and its share is measured on the runs that it was fitted to, so expect less on new
+problems.
+
+A study of 60,000 runs and 3 million points goes through every call in under a second. `divide` takes
+time in proportion to the successes times its greedy steps, which at worst is quadratic.
+
+## What's proved
+- `compare` records one outcome for every run at every target of its problem, whether or not the run
+  reached it. A tally's count of attempts is all of that solver's outcomes.
+- An outcome is a success exactly when the run had a valid solution that was good enough, no later
+  than its cutoff, and it's at the earliest such effort.
+- A problem has targets exactly when one of its runs has a valid solution. They lie between a best
+  value and a baseline, each of which is a valid solution's value or one that you gave, and no valid
+  solution beats that best.
+- The count of targets reached, in a tally and at each step of a curve, is exactly the successes
+  within that budget, and it never falls as the budget grows.
+- Given the solvers' shares, the leaders are exactly those whose share is above 0 and unbeaten.
+- A division's turns and its unspent effort add up to the budget, and none of them is negative.
+
+## What's only tested
+These are tested by examples, and against a plain model on random studies:
+- just where the baseline and the targets fall, and that removing invalid solutions never moves them
+- the shares, the undecided counts, and the median and expected efforts
+- that a curve leaves out no step, and where leads start and come into doubt
+- the pairs' gains
+- that a division is greedy, and that its share is right and never below any one solver's
+
+Which input is refused, the summaries and `only` are tested by examples alone. The proofs cover the
+calls that return a result. Indexes and sums are checked at run time.
