@@ -23,9 +23,6 @@ pub fn Profile.curve(self) -> List<Tally> {
   events = @events()
   for at, event in events {
     invariant tally.reached == events[..at].count(each => each.is_success)
-    invariant every each in events[..at] { each.budget <= tally.budget }
-    invariant every each in events[at..] { each.budget >= tally.budget }
-    invariant every step in curve { step.reached == @successes_by(step.budget) }
 
     if event.budget > tally.budget {
       proof count_up_to(events, at, tally.budget)
@@ -71,6 +68,14 @@ fn Profile.events(self) -> List<Event> {
 
   var events = List<Event>()
   for trials_at, trials in @trials {
+    // The proof can do without this, but takes much longer.
+    invariant every budget: Int {
+      events.count(event => event.is_success and event.budget <= budget)
+        == @trials[..trials_at].sum(
+          done => done.outcomes.count(outcome => is_success_by(outcome, budget))
+        )
+    }
+
     events.append(trials.outcomes.filter_map(outcome => event_of(outcome, trials_at)))
   }
 
