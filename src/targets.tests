@@ -55,6 +55,8 @@ test "a given baseline is used, even if no run is that good" {
 test "values that are far apart neither overflow nor lose their ends" {
   most = F64.max_value()
   expect derive(lowest, [run_of([most, -most])], [1.0, 0.5, 0.0])?.values == [most, 0.0, -most]
+  wide = try derive(lowest, [run_of([most, -most])], [0.75])
+  expect (wide.values[0] / most - 0.5).abs() < 1e-15
   expect derive(lowest, [run_of([1.0, -1e20])], [1.0])?.values == [1.0]
 }
 

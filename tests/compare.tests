@@ -14,6 +14,22 @@ test "every solver is measured against the same targets" {
   expect comparison.profile("other") is none
 }
 
+test "the default gaps are those in the README, and each target is labeled with its own" {
+  comparison = compare(problems_named(["p"]), [run_of("a", "p", [(1, 20_000.0), (2, 0.0)])])
+  expect comparison.profiles[0].trials.map(trials => (trials.gap, trials.target))
+    == [(0.5, 10_000.0), (0.1, 2000.0), (0.01, 200.0), (0.001, 20.0), (0.0001, 2.0)]
+}
+
+test "solvers are listed in the byte order of their names" {
+  names: List<Text> = ["b", "é", "a10", "B", "a", "", "a9", "A", "z"]
+  comparison = compare_on_best(names.map(name => run_of(name, "p", [])))
+  expect comparison.profiles.map(profile => profile.solver)
+    == ["", "A", "B", "a", "a10", "a9", "b", "z", "é"]
+
+  expect comparison.profile("b")?.solver == "b"
+  expect comparison.profile("Z") is none
+}
+
 test "each problem has its own goal and targets" {
   problems = [Problem { name: "cost" }, Problem { name: "profit", goal: :maximize }]
   history: List<(profiles.Effort, F64)> = [(1, 5.0), (2, 9.0), (3, 3.0)]
@@ -45,6 +61,13 @@ test "the summary shows the endings, and the points that didn't count" {
     == [Summary { problem: "p", runs: 4, cut_off: 1, failed: 2, invalid_points: 2, late_points: 1 }]
 }
 
+test "a point exactly at the end of its run is neither late nor refused" {
+  run = run_of("a", "p", [(100, 1.0)], each(:cut_off, :finished, :failed), 100)
+  profile = compare_on_best([run]).profiles[0]
+  expect profile.summaries[0].late_points == 0
+  expect profile.trials[0].outcomes == [:reached(100)]
+}
+
 test "input that can't be compared fairly is refused" {
   one = problems_named(["p"])
   run = run_of("a", "p", [(1, 1.0)])
@@ -66,6 +89,31 @@ test "a solver can't skip a problem" {
   })
 
   expect "{Refusal.missing_runs(Pairing { solver: "b", problem: "q" })}" == "b has no run on q"
+}
+
+test "a refusal says what's wrong" {
+  refusals: List<Refusal> = [
+    :no_runs,
+    :no_gaps,
+    :repeated_problem("p"),
+    :unknown_problem(3),
+    :point_after_end(4),
+  ]
+
+  expect refusals.map(refusal => "{refusal}") == [
+    "there are no runs to compare",
+    "there are no gaps to derive targets from",
+    "the problem p is listed twice",
+    "run 3 is on a problem that isn't listed",
+    "run 4 has a point after the effort at which it finished or failed",
+  ]
+}
+
+test "a problem that nobody ran is refused" {
+  expect compare(problems_named(["p", "q"]), [run_of("a", "p", [])]) fails :missing_runs(Pairing {
+    solver: "a",
+    problem: "q",
+  })
 }
 
 test "narrowing to some problems is like comparing only their runs" {

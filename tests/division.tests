@@ -27,6 +27,18 @@ test "a slow start doesn't hide a good rate" {
   expect turns_of(compare_on_best(runs).divide(18)) == [("a", 12), ("b", 6)]
 }
 
+test "between equal rates, the larger gain goes first" {
+  (small, large) = each(("a", "b"), ("b", "a"))
+  runs = across(small, [5, none, none]) + across(large, [none, 10, 10])
+  expect turns_of(compare_on_best(runs).divide(15)) == [(large, 10), (small, 5)]
+}
+
+test "between equal rates and gains, the first name goes first" {
+  runs = across("a", [5, none]) + across("B", [none, 5])
+  expect turns_of(compare_on_best(runs).divide(5)) == [("B", 5)]
+  expect turns_of(compare_on_best(runs).divide(10)) == [("B", 5), ("a", 5)]
+}
+
 test "a solver that adds nothing isn't run" {
   division = compare_on_best(across("a", [5, 5]) + across("b", [3, none])).divide(100)
   expect turns_of(division) == [("a", 5)]
@@ -66,4 +78,11 @@ test "what the best single solver leaves is still handed out" {
   division = compare_on_best(runs).divide(102)
   expect turns_of(division) == [("thorough", 100), ("cheap", 1)]
   expect (division.unspent, division.share) == (1, 0.8)
+}
+
+test "of two best single solvers, the first name goes first" {
+  runs =
+    across("cheap", [3, none, none]) + across("x", [none, 99, 100]) + across("y", [none, 98, 98])
+
+  expect turns_of(compare_on_best(runs).divide(100)) == [("x", 100)]
 }
