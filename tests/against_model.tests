@@ -2,7 +2,10 @@ import profiles { Comparison, Pair, Tally }
 import ./model { Study, Target, has_reached, is_undecided }
 import ./studies { horizon, study_from }
 
-fn compared(study: Study) -> Comparison { profiles.compare(study.problems, study.runs, study.gaps) }
+fn compared(study: Study) -> Comparison {
+  gaps = study.own_gaps else return profiles.compare(study.problems, study.runs)
+  profiles.compare(study.problems, study.runs, gaps)
+}
 
 fn tally_of(study: Study, targets: [Target], solver: Str, budget: profiles.Effort) -> Tally {
   var attempts = 0, reached = 0, undecided = 0, score = 0, open_score = 0
@@ -26,12 +29,27 @@ fn tally_of(study: Study, targets: [Target], solver: Str, budget: profiles.Effor
   }
 }
 
+test "the solvers, their summaries and each problem's ends match the model" (seed: u64) {
+  study = study_from(seed)
+  comparison = compared(study)
+  expect comparison.profiles.map(profile => profile.solver) == study.solvers
+  for problem in study.problems {
+    expect comparison.targets.get(problem.name) == study.targets_of(problem)
+  }
+
+  for profile in comparison.profiles {
+    expect profile.summaries
+      == study.problems.map(problem => study.summary(profile.solver, problem.name))
+  }
+}
+
 test "targets and the efforts to reach them match the model" (seed: u64) {
   study = study_from(seed)
   for profile in compared(study).profiles {
     for at, target in study.targets() {
       trials = profile.trials[at]
       runs = study.runs_at(profile.solver, target)
+      expect (trials.problem, trials.gap) == (target.problem.name, target.gap)
       expect trials.target == target.value
 
       budgets = List.filled_by(horizon + 1, budget => budget)
@@ -205,5 +223,24 @@ test "removing the invalid solutions changes no target and no outcome" (seed: u6
   for at, profile in before.profiles {
     expect profile.trials.map(trials => trials.outcomes)
       == after.profiles[at].trials.map(trials => trials.outcomes)
+  }
+}
+
+test "narrowing to any of the problems is like comparing only their runs" (seed: u64) {
+  study = study_from(seed)
+  comparison = compared(study)
+
+  // Each bit of `kept` says whether one problem stays.
+  for kept in 1..1 << study.problems.size {
+    var names = List<Str>()
+    for at, problem in reverse study.problems {
+      if ((kept >> at) & 1) == 1 { names.push(problem.name) }
+    }
+
+    var smaller = copy study
+    smaller.problems.retain(problem => names.has(problem.name))
+    smaller.runs.retain(run => names.has(run.problem))
+    expect comparison.only(names) == compared(smaller)
+    expect comparison.only(names + names) == compared(smaller)
   }
 }

@@ -1,16 +1,18 @@
 // A slow, plain version of the package, written from its description. It calls none of its code.
 
-import profiles { Goal, Point, Problem, Run }
+import profiles { Gap, Goal, Point, Problem, Run, Summary, Targets }
 
 pub data Study {
   problems: List<Problem>,
   solvers: List<Text>,
   runs: List<Run>,
-  gaps: List<profiles.Gap>,
+  own_gaps: List<Gap>?,  // This is none if the study leaves them to the package.
 }
 
+pub fn Study.gaps(self) -> List<Gap> { @own_gaps else [0.5, 0.1, 0.01, 0.001, 0.0001] }
+
 // One target, whose value is none if its problem has no valid solution.
-pub data Target { problem: Problem, value: F64? }
+pub data Target { problem: Problem, gap: Gap, value: F64? }
 
 // Shares are counted in this many parts of a target, which up to 6 runs divide evenly.
 const parts = 60
@@ -36,7 +38,7 @@ fn incumbent(run: Run, goal: Goal, budget: Int) -> F64? {
   try ranked.first()
 }
 
-fn Study.target_value(self, problem: Problem, gap: F64) -> F64? {
+pub fn Study.targets_of(self, problem: Problem) -> Targets? {
   runs = @runs.filter(run => run.problem == problem.name and not valid_points(run).is_empty())
   if runs.is_empty() { return none }
 
@@ -48,14 +50,44 @@ fn Study.target_value(self, problem: Problem, gap: F64) -> F64? {
   baseline = problem.baseline else best_first(problem.goal, starts)[starts.size / 2]
   ends = runs.filter_map(run => incumbent(run, problem.goal, run.spent))
   best = best_first(problem.goal, ends + [baseline, problem.best_known else baseline])[0]
-  best + gap * (baseline - best)
+  values = @gaps().map(gap => if gap == 1.0 { baseline } else { best + gap * (baseline - best) })
+  Targets { best, baseline, values }
 }
 
 pub fn Study.targets(self) -> List<Target> {
-  @problems.flat_map(problem => @gaps.map(gap => Target {
+  var targets = List<Target>()
+  for problem in @problems {
+    derived = @targets_of(problem)
+    for at, gap in @gaps() {
+      targets.push(Target { problem, gap, value: derived.map(found => found.values[at]) })
+    }
+  }
+
+  targets
+}
+
+pub fn Study.summary(self, solver: Str, problem: Str) -> Summary {
+  var summary = Summary {
     problem,
-    value: @target_value(problem, gap),
-  }))
+    runs: 0,
+    cut_off: 0,
+    failed: 0,
+    invalid_points: 0,
+    late_points: 0,
+  }
+
+  for run in @runs {
+    if run.solver != solver or run.problem != problem { continue }
+    summary.runs += 1
+    if run.ending == :cut_off { summary.cut_off += 1 }
+    if run.ending == :failed { summary.failed += 1 }
+    for point in run.history {
+      if not (point.is_valid and point.value.is_finite()) { summary.invalid_points += 1 }
+      if not (point.effort <= run.spent) { summary.late_points += 1 }
+    }
+  }
+
+  summary
 }
 
 pub fn Study.runs_at(self, solver: Str, target: Target) -> List<Run> {
@@ -79,7 +111,7 @@ pub fn Study.score(self, solver: Str, target: Target, passes: fn(Run) -> Bool) -
 }
 
 pub fn Study.share_of(self, score: Int) -> F64 {
-  F64(score) / F64(parts * @problems.size * @gaps.size)
+  F64(score) / F64(parts * @problems.size * @gaps().size)
 }
 
 // The expected share when each solver that has an effort runs once, for that long.

@@ -1,51 +1,92 @@
 // Makes small random studies, with few enough efforts and values that ties are common.
 
-import profiles { Ending, Finite, Goal, Point, Problem, Run }
+import profiles { Ending, Finite, Gap, Goal, Point, Problem, Run }
 import random { Rng }
 import ./model { Study }
 
 // No run goes on past this effort.
 pub const horizon = 12
 
+// In byte order, which isn't their order without regard to case, or as numbers.
+const solver_names: List<Text> = ["B", "Z", "a", "a10", "a9", "b", "é"]
+
 pub fn study_from(seed: u64) -> Study {
   var rng = random.new(seed)
-  problems = List.filled_by(1 + rng.below(3), at => random_problem(edit rng, "p{at}"))
-  solvers = List.filled_by(1 + rng.below(3), at => "s{at}")
-  var runs = List<Run>()
-  for problem in problems {
-    for solver in solvers {
-      for _ in 0..1 + rng.below(4) { runs.push(random_run(edit rng, solver, problem.name)) }
+  var study = Study { problems: [], solvers: [], runs: [], own_gaps: random_gaps(edit rng) }
+  study.solvers = some_of(edit rng, solver_names, 1 + rng.below(3)).sorted()
+  for name in some_of(edit rng, ["p", "P", "q", "r"], 1 + rng.below(3)) {
+    values = random_values(edit rng)
+    study.problems.push(random_problem(edit rng, name, values))
+    for solver in study.solvers {
+      for _ in 0..1 + rng.below(4) { study.runs.push(random_run(edit rng, solver, name, values)) }
     }
   }
 
-  rng.shuffle(edit runs)
-
-  // These gaps are exact in binary, so the model's targets needn't round as the package's do.
-  Study { problems, solvers, runs, gaps: [0.25, 1.0, 0.0] }
+  add_near_misses(edit rng, edit study)
+  rng.shuffle(edit study.runs)
+  study
 }
 
-fn random_problem(edit rng: Rng, name: Str) -> Problem {
-  Problem {
-    name,
-    goal: Goal.all[rng.below(2)],
-    best_known: if rng.below(5) == 0 { small_value(edit rng) } else { none },
-    baseline: if rng.below(5) == 0 { small_value(edit rng) } else { none },
+fn some_of(edit rng: Rng, names: [Text], count: Int) -> List<Text> {
+  var shuffled = copy names
+  rng.shuffle(edit shuffled)
+  shuffled[..count]
+}
+
+fn random_gaps(edit rng: Rng) -> List<Gap>? {
+  match rng.below(3) {
+    0 => none
+    1 => [0.25, 1.0, 0.0]
+    else => List.filled_by(1 + rng.below(3), _ => [0.0, 0.1, 0.3, 1.0, rng.float()][rng.below(5)])
   }
 }
 
-fn random_run(edit rng: Rng, solver: Str, problem: Str) -> Run {
+// The few values that one problem's solutions have. Targets between them round, unless they're the
+// small whole ones.
+fn random_values(edit rng: Rng) -> List<Finite> {
+  offset = [0.0, 0.1, -273.15, 1e15][rng.below(4)]
+  unit = [0.1, 1.0 / 3.0, 1e-9, 7e12][rng.below(4)]
+  match rng.below(3) {
+    0 => List.filled_by(9, at => F64(at - 4))
+    1 => List.filled_by(9, at => offset + unit * F64(at - 4))
+    else => List.filled_by(9, _ => offset + unit * (rng.float() - 0.5) * 0.1.powi(rng.below(6)))
+  }
+}
+
+fn one_of(edit rng: Rng, values: [Finite]) -> Finite { values[rng.below(values.size)] }
+
+fn random_problem(edit rng: Rng, name: Str, values: [Finite]) -> Problem {
+  Problem {
+    name,
+    goal: Goal.all[rng.below(2)],
+    best_known: if rng.below(5) == 0 { one_of(edit rng, values) } else { none },
+    baseline: if rng.below(5) == 0 { one_of(edit rng, values) } else { none },
+  }
+}
+
+fn random_run(edit rng: Rng, solver: Str, problem: Str, values: [Finite]) -> Run {
   ending = Ending.all[rng.below(3)]
   spent = rng.below(horizon + 1)
   last = if ending == :cut_off { horizon } else { spent }
   history = List.filled_by(rng.below(5), _ => Point {
     effort: rng.below(last + 1),
-    value: if rng.below(10) == 0 { odd_value(edit rng) } else { small_value(edit rng) },
+    value: if rng.below(10) == 0 { odd_value(edit rng) } else { one_of(edit rng, values) },
     is_valid: rng.below(5) > 0,
   })
 
   Run { solver, problem, history, ending, spent }
 }
 
-fn small_value(edit rng: Rng) -> Finite { F64(rng.below(9) - 4) }
-
 fn odd_value(edit rng: Rng) -> F64 { [F64.nan(), F64.infinity(), -F64.infinity()][rng.below(3)] }
+
+// Has some runs end exactly on a target, or on the float at either side of it. That seldom moves
+// the target, since it's seldom the run's first value or the problem's best.
+fn add_near_misses(edit rng: Rng, edit study: Study) {
+  for target in study.targets() {
+    value = target.value else continue
+    edit run = study.runs[rng.below(study.runs.size)]
+    if run.problem != target.problem.name or value == 0.0 { continue }
+    near = F64.from_bits(value.bits() - 1 + u64(rng.below(3)))
+    run.history.push(Point { effort: run.spent, value: near })
+  }
+}
