@@ -32,7 +32,9 @@ SPEC.md is a brief, so these were decided here. The owner may want them otherwis
 - A finished or failed run with a point after its end is refused. So are no runs, no gaps, a problem
   that's listed twice, and a run on one that isn't listed.
 - A finished or failed run is never undecided, however early it ended.
-- Solvers are listed in the byte order of their names, which also breaks ties in a division.
+- Solvers are listed in the byte order of their names.
+- In a division, a tie between rates goes to the larger gain, and then to the first solver. Rates or
+  gains tie if they're within one part in ten billion, so that rounding doesn't decide.
 - Solvers tie when their exact shares round to the same float. Nobody leads while every share is 0.
 - The median effort is over all runs, so there's none if fewer than half reached the target.
 - A division never takes a solver past its last recorded success. A turn of 0 effort means that the

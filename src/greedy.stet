@@ -93,10 +93,15 @@ fn Plan.best_offer(self) -> Offer? {
 // A turn that takes no effort has an infinite rate. Between equal rates, the larger gain wins.
 fn Offer.beats(self, other: Offer?) -> Bool {
   rival = other else return @gain > 0.0
-  @rate() > rival.rate() or (@rate() == rival.rate() and @gain > rival.gain)
+
+  // These are the two rates, each multiplied by both efforts.
+  (ours, theirs) = (@gain * F64(rival.effort), rival.gain * F64(@effort))
+  exceeds(ours, theirs) or (not exceeds(theirs, ours) and exceeds(@gain, rival.gain))
 }
 
-fn Offer.rate(self) -> F64 { @gain / F64(@effort) }
+// A gain is a sum of floats, so gains that are really equal can differ by their rounding. This
+// margin covers sums of some hundred thousand successes.
+fn exceeds(amount: F64, other: F64) -> Bool { amount > other * (1.0 + 1e-10) }
 
 fn Runner.new(profile: Profile) -> Runner {
   var successes = List<Success>()

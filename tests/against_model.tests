@@ -211,6 +211,15 @@ test "with effort to spare, each turn goes to a solver with the best rate" (seed
   }
 }
 
+test "a division has the model's turns, however tight the budget" (seed: u64) {
+  study = study_from(seed)
+  targets = study.targets()
+  comparison = compared(study)
+  for budget in 0..=2 * horizon {
+    expect comparison.divide(budget) == study.divide(targets, budget, horizon)
+  }
+}
+
 test "removing the invalid solutions changes no target and no outcome" (seed: u64) {
   study = study_from(seed)
   var cleaned = copy study

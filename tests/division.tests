@@ -86,3 +86,27 @@ test "of two best single solvers, the first name goes first" {
 
   expect turns_of(compare_on_best(runs).divide(100)) == [("x", 100)]
 }
+
+test "rounding doesn't break a tie between turns" {
+  // As floats, ten tenths add up to less than one, and nine ninths to more.
+  (many, one) = each(("a", "b"), ("b", "a"))
+  runs = List.filled(each(9, 10, 100_000), solving(many, "p", 5)) + [solving(one, "p", 5)]
+  expect turns_of(compare_on_best(runs).divide(5)) == [("a", 5)]
+}
+
+test "rounding doesn't hide the larger of two gains at the same rate" {
+  runs = List.filled(9, solving("a", "p", 5))
+    + [solving("a", "q", none), solving("a", "r", none)]
+    + [solving("b", "p", none), solving("b", "q", 10), solving("b", "r", 10)]
+
+  expect turns_of(compare_on_best(runs).divide(15)) == [("b", 10), ("a", 5)]
+}
+
+test "a rate that's better by one part in a billion isn't a tie" {
+  runs = [
+    run_of("a", "p", [(1_000_000_001, 0.0)], spent: 2_000_000_000),
+    run_of("b", "p", [(1_000_000_000, 0.0)], spent: 2_000_000_000),
+  ]
+
+  expect turns_of(compare_on_best(runs).divide(2_000_000_000)) == [("b", 1_000_000_000)]
+}

@@ -1,6 +1,6 @@
 // A slow, plain version of the package, written from its description. It calls none of its code.
 
-import profiles { Gap, Goal, Point, Problem, Run, Summary, Targets }
+import profiles { Division, Effort, Gap, Goal, Point, Problem, Run, Summary, Targets, Turn }
 
 pub data Study {
   problems: List<Problem>,
@@ -127,4 +127,97 @@ pub fn Study.joint_share(self, targets: [Target], efforts: Map<Text, Int>) -> F6
   })
 
   chances.sum() / F64(targets.size)
+}
+
+// A division in whole numbers, so that its ties are exact.
+type Divider {
+  solvers: List<Text>,
+  scores: List<List<List<Int>>>,  // By solver, then budget, then target.
+  efforts: List<Int?>,
+  division: Division,
+}
+
+// The joint score with one solver taken this much further.
+fn Divider.score_with(self, solver: Int, extra: Int?) -> Int {
+  var efforts = copy @efforts
+  if extra is some(more) { efforts[solver] = (efforts[solver] else 0) + more }
+
+  var score = 0
+  for target in 0..@scores[0][0].size {
+    var missed = 1
+    for at, effort in efforts {
+      missed *= parts - (effort.map(given => @scores[at][given][target]) else 0)
+    }
+
+    score += parts.pow(efforts.size) - missed
+  }
+
+  score
+}
+
+fn Divider.score(self) -> Int { @score_with(0, none) }
+
+fn Divider.most_for(self, solver: Int) -> Int {
+  min(@division.unspent, @scores[solver].size - 1 - (@efforts[solver] else 0))
+}
+
+fn Divider.give(edit self, solver: Int, effort: Effort) {
+  @efforts[solver] = (@efforts[solver] else 0) + effort
+  @division.unspent -= effort
+  edit turns = @division.turns
+  if turns.last()?.solver != @solvers[solver] {
+    turns.push(Turn { solver: @solvers[solver], effort: 0 })
+  }
+
+  turns[turns.size - 1].effort += effort
+}
+
+// Each turn has the best rate, then the largest gain, then the first name.
+fn Divider.fill(edit self) {
+  loop {
+    before = @score()
+    var chosen = 0, effort = 1, gain = 0
+    for solver in 0..@solvers.size {
+      for extra in 0..=@most_for(solver) {
+        its_gain = @score_with(solver, extra) - before
+        if (its_gain * effort, its_gain) > (gain * extra, gain) {
+          chosen = solver
+          effort = extra
+          gain = its_gain
+        }
+      }
+    }
+
+    if gain == 0 { return }
+    @give(chosen, effort)
+  }
+}
+
+// No run may have gone on past the horizon.
+pub fn Study.divide(self, targets: [Target], budget: Effort, horizon: Int) -> Division {
+  scores = @solvers.map(solver => List.filled_by(horizon + 1, effort => {
+    targets.map(target => @score(solver, target, run => has_reached(run, target, effort)))
+  }))
+
+  start = Divider {
+    solvers: @solvers,
+    scores,
+    efforts: @solvers.map(_ => none),
+    division: Division { turns: [], unspent: budget, share: 0.0 },
+  }
+
+  var divider = copy start
+  divider.fill()
+
+  alone = List.filled_by(@solvers.size, at => start.score_with(at, start.most_for(at)))
+  if alone.max() is some(top) and top > divider.score() and alone.find(top) is some(best) {
+    var effort = 0
+    while start.score_with(best, effort) < top { effort += 1 }
+    divider = start
+    divider.give(best, effort)
+    divider.fill()
+  }
+
+  share = F64(divider.score()) / F64(parts.pow(@solvers.size) * targets.size)
+  Division { ..divider.division, share }
 }
