@@ -4,6 +4,7 @@
 // leader. Nor will an Int, which the common denominator of a few dozen run counts can overflow.
 
 import big { Integer }
+import ./fractions { is_fraction, rounded }
 import ./trials { Trials }
 
 // The numerator of a share. Scores from the same Scale can be added and compared.
@@ -11,19 +12,53 @@ internal type Score = Integer
 
 internal type Scale {
   pub readonly target: Score,  // What one target is worth if every run reaches it.
-  whole: Score,                // What all the targets are worth.
+  pub readonly whole: Score,   // What all the targets are worth.
 }
 
 // Makes a scale for a number of targets, each of which was tried by one of these numbers of runs.
 internal fn Scale.new(run_counts: [Int], targets: Int) -> Scale {
-  var common = big.Nat.from_u64(1)
-  for count in Set.of(run_counts) {
-    runs = big.Nat.from_u64(u64(count))
-    division = runs.div_rem(runs.gcd(common)) else panic("a common divisor is at least 1")
-    common = common.mul(division.quotient)
+  proved require every count in run_counts { count > 0 }
+
+  claim result.target.value() > 0 and result.whole.value() == result.target.value() * targets
+  claim every count in run_counts { result.target.value() % count == 0 }
+
+  var common = Integer.from_int(1)
+  counts = Set.of(run_counts).keys()
+  for at, count in counts {
+    invariant common.value() > 0 and every done in counts[..at] { common.value() % done == 0 }
+
+    factor = missing_factor(common, count)
+    prove every done in counts[..at] { common.value() * factor % done == 0 } by {
+      multiples_divide(common.value(), factor, done)
+    }
+
+    common = common.mul_int(factor)
   }
 
-  Scale.with_target(common.to_integer(), targets)
+  Scale.with_target(common, targets)
+}
+
+// The least that `common` has to be multiplied by for `count` to divide it.
+fn missing_factor(common: Integer, count: Int) -> Int {
+  proved require common.value() > 0 and count > 0
+
+  claim result > 0 and common.value() * result % count == 0
+
+  division = common.div_rem_floor(Integer.from_int(count)) else panic("every target has a run")
+  left_over = division.remainder.to_int() else panic("a remainder is below its divisor")
+  shared = count.gcd(left_over)
+  spec times = division.quotient.value() * (count / shared) + left_over / shared
+  prove common.value() * (count / shared) == times * count
+  proof division_is_unique(common.value() * (count / shared), count, times, 0)
+  count / shared
+}
+
+pub proof fn multiples_divide(number: Int, factor: Int, divisor: Int) {
+  require number >= 0, factor >= 0, divisor > 0, number % divisor == 0
+
+  claim number * factor % divisor == 0
+
+  division_is_unique(number * factor, divisor, number / divisor * factor, 0)
 }
 
 internal fn Scale.with_target(target: Score, targets: Int) -> Scale {
@@ -32,6 +67,8 @@ internal fn Scale.with_target(target: Score, targets: Int) -> Scale {
 
 // What it's worth for one of these runs to reach the target.
 internal fn Scale.worth(self, trials: Trials) -> Score {
+  claim if @target.value() >= 0 { result.value() == @target.value() / trials.outcomes.size }
+
   division = @target.div_rem_floor(Integer.from_int(trials.outcomes.size))
     else panic("every target has a run")
 
@@ -40,12 +77,18 @@ internal fn Scale.worth(self, trials: Trials) -> Score {
 
 // Returns the float nearest to the exact share, so equal shares are equal on any scale.
 internal fn Scale.share(self, score: Score) -> F64 {
-  score.divide_to_float(@whole) else panic("there's a target, and a share is at most 1")
+  claim if is_fraction(score.value(), @whole.value()) {
+    identical(result, rounded(score.value(), @whole.value()))
+  }
+
+  fractions.to_float(score, @whole)
 }
 
 internal fn zero() -> Score { Integer.from_int(0) }
 
 internal fn total(scores: [Score]) -> Score {
+  claim result.value() == scores.sum(score => score.value())
+
   var sum = zero()
   for score in scores { sum = sum.add(score) }
   sum
