@@ -15,7 +15,7 @@ pub fn Profile.curve(self) -> List<Tally> {
     result[at - 1].budget < result[at].budget and result[at - 1].reached <= result[at].reached
   }
 
-  scale = Scale(@run_counts(), @trials.size)
+  scale = @scale()
   worths = @trials.map(trials => scale.worth(trials))
   var tally = @empty_tally(), score = scores.zero(), best_case = scores.zero()
   var curve = List<Tally>()

@@ -43,7 +43,7 @@ fn Comparison.joint_share(self, efforts: [Effort?]) -> F64 {
   var miss_chances = List.filled(@target_count(), certain)
   for solver, profile in @profiles {
     effort = efforts[solver] else continue
-    scale = Scale(profile.run_counts(), @target_count())
+    scale = profile.scale()
     certain = certain.mul(scale.target)
     for target, score in profile.scores_at(effort, scale) {
       miss_chances[target] = miss_chances[target].mul(scale.target.sub(score))

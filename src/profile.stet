@@ -2,11 +2,13 @@
 
 part curves
 
+import ./fractions { rounded }
 import ./refusals { Pairing, Refusal }
 import ./runs { Effort, Outcome, Run }
 import ./scores { Scale, Score }
+import ./shares { any_unit_gives_the_share, is_unit_for, part_of, score_of, share_of }
 import ./targets { Gap, Problem, Targets }
-import ./trials { Trials }
+import ./trials { Trials, is_success_by }
 
 pub type Profile {
   pub readonly solver: Text,
@@ -88,11 +90,24 @@ pub fn Profile.tally(self, budget: Effort) -> Tally {
   claim result.attempts == @trials.sum(trials => trials.outcomes.size)
   claim result.reached == @successes_by(budget)
   claim result.reached + result.undecided <= result.attempts
+  claim result.undecided == @undecided_by(budget)
+  claim result.share == @share_by(budget)
+  claim result.best_case_share == @best_case_share_by(budget)
 
-  scale = Scale(@run_counts(), @trials.size)
+  proof attempts_are_counted_once(self, budget)
+
+  scale = @scale()
   reached = scores.total(@scores_at(budget, scale))
   undecided =
     scores.total(@trials.map(trials => scale.worth(trials).mul_int(trials.undecided_at(budget))))
+
+  spec unit = scale.target.value()
+  prove reached.value() == score_of(@trials, unit, budget, :recorded)
+  prove undecided.value()
+    == @trials.sum(trials => unit / trials.outcomes.size * trials.undecided_by(budget))
+  proof shares.best_case_adds_the_undecided(@trials, unit, budget)
+  proof any_unit_gives_the_share(@trials, unit, budget, :recorded)
+  proof any_unit_gives_the_share(@trials, unit, budget, :best_case)
 
   Tally {
     budget,
@@ -116,8 +131,22 @@ internal fn Profile.attempts(self) -> Int { @trials.sum(trials => trials.outcome
 
 internal fn Profile.run_counts(self) -> List<Int> { @trials.map(trials => trials.outcomes.size) }
 
+internal fn Profile.scale(self) -> Scale {
+  claim is_unit_for(@trials, result.target.value())
+  claim result.whole.value() == result.target.value() * @trials.size
+
+  Scale(@run_counts(), @trials.size)
+}
+
 // What the solver has scored on each target by this budget.
 internal fn Profile.scores_at(self, budget: Effort, scale: Scale) -> List<Score> {
+  claim result.size == @trials.size
+  claim if scale.target.value() > 0 {
+    every at, trials in @trials {
+      result[at].value() == part_of(trials, scale.target.value(), budget, :recorded)
+    }
+  }
+
   @trials.map(trials => scale.worth(trials).mul_int(trials.reached_by(budget)))
 }
 
@@ -125,6 +154,47 @@ pub proof fn more_budget_never_reaches_less(profile: Profile, less: Effort, more
   require less <= more
 
   claim profile.successes_by(less) <= profile.successes_by(more)
+}
+
+pub proof fn more_budget_never_shares_less(profile: Profile, less: Effort, more: Effort) {
+  require less <= more
+
+  claim profile.share_by(less) <= profile.share_by(more)
+  claim profile.best_case_share_by(less) <= profile.best_case_share_by(more)
+  claim profile.share_by(more) <= profile.best_case_share_by(more)
+
+  shares.more_credit_never_shares_less(profile.trials, less, :recorded, more, :recorded)
+  shares.more_credit_never_shares_less(profile.trials, less, :best_case, more, :best_case)
+  shares.more_credit_never_shares_less(profile.trials, more, :recorded, more, :best_case)
+}
+
+// However well the solver does elsewhere, each run that fell short of a target takes its whole part
+// off the share.
+pub proof fn falling_short_lowers_the_share(profile: Profile, target: Size, budget: Effort) {
+  require target < profile.trials.size
+
+  spec outcomes = profile.trials[target].outcomes
+  spec parts = outcomes.size * profile.trials.size
+
+  claim profile.share_by(budget)
+    <= rounded(parts - outcomes.count(outcome => not is_success_by(outcome, budget)), parts)
+
+  shares.falling_short_costs_its_part(profile.trials, target, budget)
+  prove outcomes.count(outcome => not is_success_by(outcome, budget))
+    == outcomes.size - profile.trials[target].successes_by(budget)
+}
+
+pub proof fn only_a_success_gives_a_share(profile: Profile, budget: Effort) {
+  claim (profile.share_by(budget) > 0.0) == (profile.successes_by(budget) > 0)
+
+  shares.only_a_success_gives_a_share(profile.trials, budget)
+  prove (profile.successes_by(budget) > 0)
+    == profile.trials.any(trials => trials.successes_by(budget) > 0)
+}
+
+proof fn attempts_are_counted_once(profile: Profile, budget: Int) {
+  claim profile.successes_by(budget) + profile.undecided_by(budget)
+    <= profile.trials.sum(trials => trials.outcomes.size)
 }
 
 // The claims are written in terms of these definitions.
@@ -159,9 +229,15 @@ spec fn belongs_at(
 }
 
 pub spec fn Profile.successes_by(self, budget: Int) -> Int {
-  @trials.sum(trials => trials.outcomes.count(outcome => is_success_by(outcome, budget)))
+  @trials.sum(trials => trials.successes_by(budget))
 }
 
-spec fn is_success_by(outcome: Outcome, budget: Int) -> Bool {
-  outcome is :reached(effort) and effort <= budget
+pub spec fn Profile.undecided_by(self, budget: Int) -> Int {
+  @trials.sum(trials => trials.undecided_by(budget))
+}
+
+pub spec fn Profile.share_by(self, budget: Int) -> F64 { share_of(@trials, budget, :recorded) }
+
+pub spec fn Profile.best_case_share_by(self, budget: Int) -> F64 {
+  share_of(@trials, budget, :best_case)
 }

@@ -28,11 +28,15 @@ internal fn Trials.new(problem: Str, goal: Goal, gap: Gap, target: F64?, runs: [
 
 // How many runs had reached the target by this budget.
 pub fn Trials.reached_by(self, budget: Effort) -> Size {
+  claim result == @successes_by(budget)
+
   @outcomes.count(outcome => outcome is :reached(effort) and effort <= budget)
 }
 
 // How many runs were cut off short of both the target and this budget.
 pub fn Trials.undecided_at(self, budget: Effort) -> Size {
+  claim result == @undecided_by(budget)
+
   @outcomes.count(outcome => outcome is :cut_off(cutoff) and cutoff < budget)
 }
 
@@ -66,8 +70,33 @@ fn effort_of(outcome: Outcome) -> Effort {
   }
 }
 
+// The claims are written in terms of these definitions.
+
 // Each of these runs has its own outcome, and it's the true one.
 pub spec fn Trials.tells_of(self, runs: [Run], goal: Goal) -> Bool {
   @outcomes.size == runs.size
     and every at, run in runs { is_true_of(@outcomes[at], run, goal, @target) }
+}
+
+pub spec fn Trials.successes_by(self, budget: Int) -> Int {
+  @outcomes.count(outcome => is_success_by(outcome, budget))
+}
+
+pub spec fn Trials.undecided_by(self, budget: Int) -> Int {
+  @outcomes.count(outcome => is_undecided_by(outcome, budget))
+}
+
+pub spec fn is_success_by(outcome: Outcome, budget: Int) -> Bool {
+  outcome is :reached(effort) and effort <= budget
+}
+
+pub spec fn is_undecided_by(outcome: Outcome, budget: Int) -> Bool {
+  outcome is :cut_off(cutoff) and cutoff < budget
+}
+
+// Only the best case credits a run that's undecided.
+pub spec type View = recorded | best_case
+
+pub spec fn Trials.credited(self, budget: Int, view: View) -> Int {
+  @successes_by(budget) + if view is :best_case { @undecided_by(budget) } else { 0 }
 }

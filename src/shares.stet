@@ -1,0 +1,185 @@
+// What a share is, for the claims to refer to, and what follows from that. None of this runs.
+
+import ./fractions { is_fraction, rounded, rounding_keeps_order, rounding_keeps_the_ends }
+import ./scores { multiples_divide }
+import ./trials { Trials, View }
+
+// The mean, over the targets, of the part of the runs that are credited with each. The denominator
+// of that part is all the runs, however they ended.
+pub spec fn share_of(all: [Trials], budget: Int, view: View) -> F64 {
+  opaque
+
+  claim 0.0 <= result <= 1.0
+
+  unit = product_of_runs(all)
+  rounded(score_of(all, unit, budget, view), unit * all.size)
+}
+
+// The sum of those parts, where a whole target is worth `unit`.
+pub spec fn score_of(all: [Trials], unit: Int, budget: Int, view: View) -> Int {
+  all.sum(trials => part_of(trials, unit, budget, view))
+}
+
+pub spec fn part_of(trials: Trials, unit: Int, budget: Int, view: View) -> Int {
+  unit / trials.outcomes.size * trials.credited(budget, view)
+}
+
+// With such a unit, no part is rounded.
+pub spec fn is_unit_for(all: [Trials], unit: Int) -> Bool {
+  unit > 0 and every trials in all { unit % trials.outcomes.size == 0 }
+}
+
+spec fn product_of_runs(all: [Trials]) -> Int {
+  last = all.last() else return 1
+  product_of_runs(all[..all.size - 1]) * last.outcomes.size
+}
+
+proof fn product_is_a_unit(all: [Trials]) {
+  claim is_unit_for(all, product_of_runs(all))
+
+  if all.last() is some(last) {
+    others = all[..all.size - 1]
+    product_is_a_unit(others)
+    prove every trials in others { product_of_runs(all) % trials.outcomes.size == 0 } by {
+      multiples_divide(product_of_runs(others), last.outcomes.size, trials.outcomes.size)
+    }
+
+    division_is_unique(product_of_runs(all), last.outcomes.size, product_of_runs(others), 0)
+  }
+}
+
+pub proof fn part_is_exact(trials: Trials, unit: Int, budget: Int, view: View) {
+  require unit > 0, unit % trials.outcomes.size == 0
+
+  claim part_of(trials, unit, budget, view) * trials.outcomes.size
+    == unit * trials.credited(budget, view)
+  claim 0 <= part_of(trials, unit, budget, view) <= unit
+
+  prove 0 <= trials.credited(budget, view) <= trials.outcomes.size
+}
+
+pub proof fn best_case_adds_the_undecided(all: [Trials], unit: Int, budget: Int) {
+  claim score_of(all, unit, budget, :best_case)
+    == score_of(all, unit, budget, :recorded)
+      + all.sum(trials => unit / trials.outcomes.size * trials.undecided_by(budget))
+
+  if all.size > 0 {
+    best_case_adds_the_undecided(all[..all.size - 1], unit, budget)
+  }
+}
+
+pub proof fn score_is_a_fraction(all: [Trials], unit: Int, budget: Int, view: View) {
+  require is_unit_for(all, unit)
+
+  claim 0 <= score_of(all, unit, budget, view) <= unit * all.size
+
+  prove every trials in all { 0 <= part_of(trials, unit, budget, view) <= unit } by {
+    part_is_exact(trials, unit, budget, view)
+  }
+
+  sum_bounds(all, trials => part_of(trials, unit, budget, view), 0, unit)
+}
+
+proof fn scores_are_in_proportion(all: [Trials], unit: Int, other: Int, budget: Int, view: View) {
+  require is_unit_for(all, unit), is_unit_for(all, other)
+
+  claim score_of(all, unit, budget, view) * other == score_of(all, other, budget, view) * unit
+
+  if all.last() is some(last) {
+    scores_are_in_proportion(all[..all.size - 1], unit, other, budget, view)
+    prove unit / last.outcomes.size * other == other / last.outcomes.size * unit
+    prove part_of(last, unit, budget, view) * other == part_of(last, other, budget, view) * unit
+  }
+}
+
+pub proof fn any_unit_gives_the_share(all: [Trials], unit: Int, budget: Int, view: View) {
+  require all.size > 0, is_unit_for(all, unit)
+
+  claim is_fraction(score_of(all, unit, budget, view), unit * all.size)
+  claim rounded(score_of(all, unit, budget, view), unit * all.size) == share_of(all, budget, view)
+
+  product = product_of_runs(all)
+  product_is_a_unit(all)
+  score_is_a_fraction(all, unit, budget, view)
+  score_is_a_fraction(all, product, budget, view)
+  scores_are_in_proportion(all, unit, product, budget, view)
+  (ours, theirs) = (score_of(all, unit, budget, view), score_of(all, product, budget, view))
+  rounding_keeps_order(ours, unit * all.size, theirs, product * all.size)
+  rounding_keeps_order(theirs, product * all.size, ours, unit * all.size)
+}
+
+// A share doesn't fall unless some target is credited to fewer runs.
+pub proof fn more_credit_never_shares_less(
+  all: [Trials],
+  less: Int,
+  view: View,
+  more: Int,
+  other_view: View,
+) {
+  require all.size > 0
+  require every trials in all {
+    trials.credited(less, view) <= trials.credited(more, other_view)
+  }
+
+  claim share_of(all, less, view) <= share_of(all, more, other_view)
+
+  unit = product_of_runs(all)
+  product_is_a_unit(all)
+  any_unit_gives_the_share(all, unit, less, view)
+  any_unit_gives_the_share(all, unit, more, other_view)
+  prove every trials in all {
+    part_of(trials, unit, less, view) <= part_of(trials, unit, more, other_view)
+  } by {
+    mul_monotonic(
+      trials.credited(less, view),
+      trials.credited(more, other_view),
+      unit / trials.outcomes.size,
+    )
+  }
+
+  (lower, higher) = (score_of(all, unit, less, view), score_of(all, unit, more, other_view))
+  prove lower <= higher
+  rounding_keeps_order(lower, unit * all.size, higher, unit * all.size)
+}
+
+// However well the solver does elsewhere, it loses the whole part of each run that fell short of
+// this target.
+pub proof fn falling_short_costs_its_part(all: [Trials], at: Int, budget: Int) {
+  require 0 <= at < all.size
+
+  spec runs = all[at].outcomes.size
+  spec short = runs - all[at].successes_by(budget)
+
+  claim share_of(all, budget, :recorded) <= rounded(runs * all.size - short, runs * all.size)
+
+  unit = product_of_runs(all)
+  product_is_a_unit(all)
+  any_unit_gives_the_share(all, unit, budget, :recorded)
+  score_is_a_fraction(all.without(at), unit, budget, :recorded)
+  sum_without(all, at, trials => part_of(trials, unit, budget, :recorded))
+  part_is_exact(all[at], unit, budget, :recorded)
+  (score, part) =
+    (score_of(all, unit, budget, :recorded), part_of(all[at], unit, budget, :recorded))
+  prove score <= unit * (all.size - 1) + part
+  prove score * runs <= unit * (runs * all.size - short)
+  mul_monotonic(score * runs, unit * (runs * all.size - short), all.size)
+  rounding_keeps_order(score, unit * all.size, runs * all.size - short, runs * all.size)
+}
+
+pub proof fn only_a_success_gives_a_share(all: [Trials], budget: Int) {
+  require all.size > 0
+
+  claim (share_of(all, budget, :recorded) > 0.0)
+    == all.any(trials => trials.successes_by(budget) > 0)
+
+  unit = product_of_runs(all)
+  product_is_a_unit(all)
+  any_unit_gives_the_share(all, unit, budget, :recorded)
+  rounding_keeps_the_ends(score_of(all, unit, budget, :recorded), unit * all.size)
+  prove every trials in all {
+    part_of(trials, unit, budget, :recorded) >= 0
+      and (part_of(trials, unit, budget, :recorded) > 0) == (trials.successes_by(budget) > 0)
+  } by {
+    part_is_exact(trials, unit, budget, :recorded)
+  }
+}
