@@ -10,8 +10,6 @@ import ./src/runs as input
 import ./src/targets
 import ./src/trials
 
-pub type View = trials.View
-
 // What goes in.
 pub type Problem = targets.Problem
 pub type Goal = input.Goal

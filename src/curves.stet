@@ -15,18 +15,33 @@ pub fn Profile.curve(self) -> List<Tally> {
     result[at - 1].budget < result[at].budget and result[at - 1].reached <= result[at].reached
   }
 
+  claim every at in 1..result.size { result[at - 1].share <= result[at].share }
+
+  // No step is left out, so the curve gives the tally at every budget.
+  claim @is_traced_by(result)
+
   scale = @scale()
   worths = @trials.map(trials => scale.worth(trials))
   var tally = @empty_tally(), score = scores.zero(), best_case = scores.zero()
   var curve = List<Tally>()
 
   events = @events()
+  spec unit = scale.target.value()
+  prove every at, trials in @trials { worths[at].value() == unit / trials.outcomes.size }
   for at, event in events {
+    invariant tally.attempts == @trials.sum(trials => trials.outcomes.size)
     invariant tally.reached == events[..at].count(each => each.is_success)
+    invariant tally.undecided == events[..at].count(each => not each.is_success)
+    invariant score.value() == events[..at].sum(each => @credit_for(each, unit, :recorded))
+    invariant best_case.value() == events[..at].sum(each => @credit_for(each, unit, :best_case))
+    invariant tally.budget == if at == 0 { 0 } else { events[at - 1].budget }
+    invariant @is_traced_up_to(curve, tally.budget)
 
     if event.budget > tally.budget {
-      proof count_up_to(events, at, tally.budget)
-      curve.push(tally)
+      step = tally.with_shares(scale, score, best_case)
+      proof step_holds(self, events, at, unit, step, event.budget)
+      proof one_more_step(self, curve, step, event.budget)
+      curve.push(step)
       tally.budget = event.budget
     }
 
@@ -34,18 +49,23 @@ pub fn Profile.curve(self) -> List<Tally> {
     if event.is_success {
       tally.reached += 1
       score = score.add(worth)
-      tally.share = scale.share(score)
     } else {
       tally.undecided += 1
     }
 
     best_case = best_case.add(worth)
-    tally.best_case_share = scale.share(best_case)
   }
 
-  proof count_up_to(events, events.size, tally.budget)
-  curve.push(tally)
+  last = tally.with_shares(scale, score, best_case)
+  proof step_holds(self, events, events.size, unit, last, Int.max_value() + 1)
+  proof one_more_step(self, curve, last, Int.max_value() + 1)
+  curve.push(last)
+  proof steps_are_tallies(self, curve)
   curve
+}
+
+fn Tally.with_shares(self, scale: Scale, score: Score, best_case: Score) -> Tally {
+  Tally { ..self, share: scale.share(score), best_case_share: scale.share(best_case) }
 }
 
 fn Profile.empty_tally(self) -> Tally {
@@ -62,19 +82,13 @@ fn Profile.empty_tally(self) -> Tally {
 // In order of budget.
 fn Profile.events(self) -> List<Event> {
   claim result.sorted((a, b) => a.budget < b.budget)
-  claim every budget: Int {
-    result.count(event => event.is_success and event.budget <= budget) == @successes_by(budget)
-  }
+  claim every event in result { event.trials_at < @trials.size }
+  claim is_permutation(result, events_of(@trials))
 
   var events = List<Event>()
   for trials_at, trials in @trials {
-    // The proof can do without this, but takes much longer.
-    invariant every budget: Int {
-      events.count(event => event.is_success and event.budget <= budget)
-        == @trials[..trials_at].sum(
-          done => done.outcomes.count(outcome => is_success_by(outcome, budget))
-        )
-    }
+    invariant identical(events, events_of(@trials[..trials_at]))
+    invariant every event in events { event.trials_at < @trials.size }
 
     events.append(trials.outcomes.filter_map(outcome => event_of(outcome, trials_at)))
   }
@@ -93,12 +107,32 @@ fn event_of(outcome: Outcome, trials_at: Size) -> Event? {
   }
 }
 
-// If the events up to a budget are just those before `at`, then so are the successes.
-proof fn count_up_to(events: [Event], at: Int, budget: Int) {
-  require 0 <= at <= events.size
-  require every event in events[..at] { event.budget <= budget }
-  require every event in events[at..] { event.budget > budget }
+// The claims are written in terms of these definitions.
 
-  claim events.count(event => event.is_success and event.budget <= budget)
-    == events[..at].count(event => event.is_success)
+// The steps start at 0 and go up, and each one is the tally at every budget until the next.
+pub spec fn Profile.is_traced_by(self, curve: [Tally]) -> Bool {
+  @is_traced_up_to(curve, Int.max_value() + 1)
+}
+
+pub spec fn Profile.is_traced_up_to(self, curve: [Tally], end: Int) -> Bool {
+  start_of(curve, 0, end) == 0
+    and every at, step in curve { @holds_until(step, start_of(curve, at + 1, end)) }
+}
+
+pub spec fn start_of(curve: [Tally], at: Int, end: Int) -> Int {
+  if 0 <= at < curve.size { curve[at].budget } else { end }
+}
+
+pub spec fn Profile.holds_until(self, step: Tally, end: Int) -> Bool {
+  step.budget < end and every budget in step.budget..end { @is_told_by(step, budget) }
+}
+
+pub spec fn Profile.is_told_by(self, tally: Tally, budget: Int) -> Bool {
+  opaque
+
+  tally.attempts == @trials.sum(trials => trials.outcomes.size)
+    and tally.reached == @successes_by(budget)
+    and tally.undecided == @undecided_by(budget)
+    and tally.share == @share_by(budget)
+    and tally.best_case_share == @best_case_share_by(budget)
 }

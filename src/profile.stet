@@ -1,14 +1,14 @@
 // One solver's results on every problem.
 
-part curves
+part curves, proofs/curves
 
-import ./fractions { rounded }
+import ./fractions { is_fraction, rounded }
 import ./refusals { Pairing, Refusal }
 import ./runs { Effort, Outcome, Run }
 import ./scores { Scale, Score }
 import ./shares { any_unit_gives_the_share, is_unit_for, part_of, score_of, share_of }
 import ./targets { Gap, Problem, Targets }
-import ./trials { Trials, is_success_by }
+import ./trials { Trials, View, is_success_by, is_undecided_by }
 
 pub type Profile {
   pub readonly solver: Text,

@@ -95,8 +95,8 @@ pub spec fn is_undecided_by(outcome: Outcome, budget: Int) -> Bool {
 }
 
 // Only the best case credits a run that's undecided.
-pub spec type View = recorded | best_case
+internal spec type View = recorded | best_case
 
-pub spec fn Trials.credited(self, budget: Int, view: View) -> Int {
+internal spec fn Trials.credited(self, budget: Int, view: View) -> Int {
   @successes_by(budget) + if view is :best_case { @undecided_by(budget) } else { 0 }
 }
