@@ -41,5 +41,9 @@ pub const default_gaps: List<Gap> = [0.5, 0.1, 0.01, 0.001, 0.0001]
 // at least one run on every problem. A gap of 0 asks for the best value, and 1 for the baseline.
 pub fn compare(problems: [Problem], runs: [Run], gaps: [Gap] = default_gaps) -> Comparison
     fails Refusal {
+  claim succeeds == refusals.can_be_compared(problems, runs, gaps)
+  claim if succeeds { result.has_sound_targets(problems, runs) }
+  claim if succeeds { result.records_every_run(problems, runs, gaps) }
+
   comparison.compare(problems, runs, gaps)
 }

@@ -1,13 +1,14 @@
 // Every solver's results, against the same targets.
 
-part complements, division, leads
+part complements, division, leads, proofs/comparison
 
 import ./greedy { Plan, Turn }
 import ./profile { Profile, Tally }
-import ./refusals { Refusal, check_input, have_own_names }
+import ./refusals { Refusal, can_be_compared, check_input, cover, have_own_names }
 import ./runs { Effort, Run, counts }
 import ./scores { Scale, Score }
 import ./targets { Gap, Problem, Targets, are_sound, derive }
+import ./trials { Trials }
 
 pub type Comparison {
   // By the problem's name. A problem has none if nobody found a valid solution to it.
@@ -16,38 +17,54 @@ pub type Comparison {
   // In the order of the solvers' names.
   pub readonly profiles: List<Profile>,
 } where profiles.size > 0
+  claim are_in_order(@profiles)
+  claim every profile in @profiles { list_the_same_problems(profile, @profiles[0]) }
 
 pub fn compare(problems: [Problem], runs: [Run], gaps: [Gap]) -> Comparison fails Refusal {
-  claim if succeeds { are_derived(result.targets, problems, runs) }
-  claim if succeeds {
-    every run in runs { problems.any(problem => problem.name == run.problem) }
-  }
-
-  claim if succeeds {
-    every run in runs { result.profiles.any(profile => profile.solver == run.solver) }
-  }
-
-  claim if succeeds {
-    every profile in result.profiles {
-      profile.tells_of(
-        runs.filter(run => run.solver == profile.solver),
-        problems,
-        result.targets,
-        gaps,
-      )
-    }
-  }
+  claim succeeds == can_be_compared(problems, runs, gaps)
+  claim if succeeds { result.has_sound_targets(problems, runs) }
+  claim if succeeds { result.records_every_run(problems, runs, gaps) }
 
   check_input(problems, runs, gaps)
   targets = derive_all(problems, runs, gaps)
 
+  profiles = profile_all(problems, runs, targets, gaps)
+  prove every profile in profiles { list_the_same_problems(profile, profiles[0]) } by {
+    lists_follow_the_problems(profile, profiles[0], runs, problems, targets, gaps)
+  }
+
+  Comparison { targets, profiles }
+}
+
+fn profile_all(
+  problems: [Problem],
+  runs: [Run],
+  targets: Map<Text, Targets>,
+  gaps: [Gap],
+) -> List<Profile> fails Refusal {
+  claim succeeds == every run in runs {
+    cover(runs.filter(other => other.solver == run.solver), problems)
+  }
+
+  claim if succeeds { are_in_order(result) }
+  claim if succeeds {
+    every run in runs { result.any(profile => profile.solver == run.solver) }
+  }
+
+  claim if succeeds {
+    every profile in result { is_from_its_runs(profile, problems, runs, targets, gaps) }
+  }
+
   var profiles = List<Profile>()
   for solver, its_runs in runs.group_by(run => run.solver) {
+    invariant every profile in profiles { is_from_its_runs(profile, problems, runs, targets, gaps) }
+
+    prove identical(its_runs, runs.filter(run => run.solver == solver))
     profiles.push(Profile(solver, its_runs, problems, targets, gaps))
   }
 
   profiles.sort_by(profile => profile.solver[..])
-  Comparison { targets, profiles }
+  profiles
 }
 
 fn derive_all(problems: [Problem], runs: [Run], gaps: [Gap]) -> Map<Text, Targets> {
@@ -81,11 +98,63 @@ pub fn Comparison.only(self, problems: [Str]) -> Comparison? {
 
   var targets = copy @targets
   targets.retain((name, _) => names.has(name))
-  Comparison { targets, profiles: @profiles.map(profile => profile.only(names)) }
+  profiles = @profiles.map(profile => profile.only(names))
+  prove every at, profile in profiles { list_the_same_problems(profile, profiles[0]) } by {
+    narrowing_keeps_lists_alike(@profiles[at].trials, @profiles[0].trials, names)
+  }
+
+  Comparison { targets, profiles }
 }
 
 // Every profile lists the same targets, in the same order.
 fn Comparison.target_count(self) -> Size { @profiles[0].trials.size }
+
+// The claims are written in terms of these definitions.
+
+pub spec fn Comparison.has_sound_targets(self, problems: [Problem], runs: [Run]) -> Bool {
+  are_derived(@targets, problems, runs)
+}
+
+// Every run is on a listed problem and by a listed solver, whose profile tells of just its own
+// runs.
+pub spec fn Comparison.records_every_run(
+  self,
+  problems: [Problem],
+  runs: [Run],
+  gaps: [Gap],
+) -> Bool {
+  (every run in runs { problems.any(problem => problem.name == run.problem) })
+    and (every run in runs { @profiles.any(profile => profile.solver == run.solver) })
+    and every profile in @profiles { is_from_its_runs(profile, problems, runs, @targets, gaps) }
+}
+
+spec fn is_from_its_runs(
+  profile: Profile,
+  problems: [Problem],
+  runs: [Run],
+  targets: Map<Text, Targets>,
+  gaps: [Gap],
+) -> Bool {
+  opaque
+
+  its_runs = runs.filter(run => run.solver == profile.solver)
+  profile.tells_of(its_runs, problems, targets, gaps) and profile.summarizes(its_runs, problems)
+}
+
+// In byte order, with no name twice.
+spec fn are_in_order(profiles: [Profile]) -> Bool {
+  every at, profile in profiles {
+    every earlier in profiles[..at] { earlier.solver < profile.solver }
+  }
+}
+
+spec fn list_the_same_problems(profile: Profile, other: Profile) -> Bool {
+  are_alike(profile.trials, other.trials)
+}
+
+spec fn are_alike(all: [Trials], others: [Trials]) -> Bool {
+  all.size == others.size and every at, trials in all { trials.problem == others[at].problem }
+}
 
 // A problem has sound targets, from its own runs alone, unless none of those has a valid solution.
 spec fn are_derived(targets: Map<Text, Targets>, problems: [Problem], runs: [Run]) -> Bool {

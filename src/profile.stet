@@ -3,7 +3,7 @@
 part curves, proofs/curves
 
 import ./fractions { is_fraction, rounded }
-import ./refusals { Pairing, Refusal }
+import ./refusals { Pairing, Refusal, cover }
 import ./runs { Effort, Outcome, Run }
 import ./scores { Scale, Score }
 import ./shares { any_unit_gives_the_share, is_unit_for, part_of, score_of, share_of }
@@ -53,18 +53,31 @@ internal fn Profile.new(
   targets: Map<Text, Targets>,
   gaps: [Gap],
 ) -> Profile fails Refusal {
+  claim succeeds == cover(runs, problems)
   claim if succeeds {
     result.solver == solver and result.tells_of(runs, problems, targets, gaps)
   }
 
+  claim if succeeds { result.summarizes(runs, problems) }
+
   by_problem = runs.group_by(run => run.problem)
   var summaries = List<Summary>(), trials = List<Trials>()
-  for problem in problems {
+  for done, problem in problems {
+    invariant cover(runs, problems[..done])
+    invariant are_summaries_of(summaries, runs, problems[..done])
+    invariant trials.size == done * gaps.size
+    invariant are_in_place(trials, runs, problems, targets, gaps)
+
     repeats = by_problem.get(problem.name)
       else fail :missing_runs(Pairing { solver, problem: problem.name })
 
+    prove identical(repeats, runs.filter(run => run.problem == problem.name))
     summaries.push(summarize(problem.name, repeats))
     for at, gap in gaps {
+      invariant trials.size == done * gaps.size + at
+      invariant are_in_place(trials, runs, problems, targets, gaps)
+
+      proof index_splits(done, at, gaps.size)
       target = targets.get(problem.name).map(derived => derived.values[at])
       trials.push(Trials(problem.name, problem.goal, gap, target, repeats))
     }
@@ -74,6 +87,8 @@ internal fn Profile.new(
 }
 
 fn summarize(problem: Str, runs: [Run]) -> Summary {
+  claim result.problem == problem and result.tells_of(runs)
+
   Summary {
     problem,
     runs: runs.size,
@@ -120,6 +135,10 @@ pub fn Profile.tally(self, budget: Effort) -> Tally {
 }
 
 internal fn Profile.only(self, problems: Set<Str>) -> Profile {
+  claim result.solver == @solver
+  claim identical(result.summaries, @summaries.filter(summary => problems.has(summary.problem)))
+  claim identical(result.trials, @trials.filter(trials => problems.has(trials.problem)))
+
   Profile {
     solver: @solver,
     summaries: @summaries.filter(summary => problems.has(summary.problem)),
@@ -207,8 +226,21 @@ pub spec fn Profile.tells_of(
   targets: Map<Text, Targets>,
   gaps: [Gap],
 ) -> Bool {
-  @trials.size == problems.size * gaps.size and every at, trials in @trials {
-    belongs_at(trials, problems[at / gaps.size], at % gaps.size, runs, targets)
+  @trials.size == problems.size * gaps.size and are_in_place(@trials, runs, problems, targets, gaps)
+}
+
+spec fn are_in_place(
+  all: [Trials],
+  runs: [Run],
+  problems: [Problem],
+  targets: Map<Text, Targets>,
+  gaps: [Gap],
+) -> Bool {
+  every at, trials in all {
+    gaps.size > 0
+      and at / gaps.size < problems.size
+      and identical(trials.gap, gaps[at % gaps.size])
+      and belongs_at(trials, problems[at / gaps.size], at % gaps.size, runs, targets)
   }
 }
 
@@ -219,6 +251,8 @@ spec fn belongs_at(
   runs: [Run],
   targets: Map<Text, Targets>,
 ) -> Bool {
+  opaque
+
   trials.problem == problem.name
     and trials.tells_of(runs.filter(run => run.problem == problem.name), problem.goal)
     and if targets.get(problem.name) is some(derived) {
@@ -226,6 +260,29 @@ spec fn belongs_at(
     } else {
       trials.target is none
     }
+}
+
+pub spec fn Profile.summarizes(self, runs: [Run], problems: [Problem]) -> Bool {
+  are_summaries_of(@summaries, runs, problems)
+}
+
+spec fn are_summaries_of(summaries: [Summary], runs: [Run], problems: [Problem]) -> Bool {
+  summaries.size == problems.size and every at, problem in problems {
+    summaries[at].problem == problem.name
+      and summaries[at].tells_of(runs.filter(run => run.problem == problem.name))
+  }
+}
+
+spec fn Summary.tells_of(self, runs: [Run]) -> Bool {
+  opaque
+
+  @runs == runs.size
+    and @cut_off == runs.count(run => run.ending is :cut_off)
+    and @failed == runs.count(run => run.ending is :failed)
+    and @invalid_points == runs.sum(
+      run => run.history.count(point => not (point.is_valid and point.value.is_finite()))
+    )
+    and @late_points == runs.sum(run => run.history.count(point => point.effort > run.spent))
 }
 
 pub spec fn Profile.successes_by(self, budget: Int) -> Int {

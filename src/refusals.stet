@@ -33,11 +33,17 @@ internal fn check_input(problems: [Problem], runs: [Run], gaps: [Gap]) fails Ref
     every run in runs { problems.any(problem => problem.name == run.problem) }
   }
 
+  claim succeeds == is_well_formed(problems, runs, gaps)
+
   if runs.is_empty() { fail :no_runs }
   if gaps.is_empty() { fail :no_gaps }
 
   var names = Set<Str>()
-  for problem in problems {
+  for at, problem in problems {
+    invariant every name in names {
+      any earlier in problems[..at] { earlier.name == name }
+    }
+
     if names.has(problem.name) { fail :repeated_problem(problem.name) }
     names.add(problem.name)
   }
@@ -51,6 +57,25 @@ internal fn check_input(problems: [Problem], runs: [Run], gaps: [Gap]) fails Ref
       fail :point_after_end(at)
     }
   }
+}
+
+// The claims are written in terms of these definitions.
+
+pub spec fn can_be_compared(problems: [Problem], runs: [Run], gaps: [Gap]) -> Bool {
+  is_well_formed(problems, runs, gaps) and every run in runs {
+    cover(runs.filter(other => other.solver == run.solver), problems)
+  }
+}
+
+pub spec fn is_well_formed(problems: [Problem], runs: [Run], gaps: [Gap]) -> Bool {
+  runs.size > 0 and gaps.size > 0 and have_own_names(problems) and every run in runs {
+    problems.any(problem => problem.name == run.problem)
+      and (run.ending is :cut_off or every point in run.history { point.effort <= run.spent })
+  }
+}
+
+pub spec fn cover(runs: [Run], problems: [Problem]) -> Bool {
+  every problem in problems { runs.any(run => run.problem == problem.name) }
 }
 
 pub spec fn have_own_names(problems: [Problem]) -> Bool {
