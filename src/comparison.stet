@@ -85,6 +85,10 @@ fn derive_all(problems: [Problem], runs: [Run], gaps: [Gap]) -> Map<Text, Target
 // Returns none if no run was by this solver.
 pub fn Comparison.profile(self, solver: Str) -> read Profile? {
   from self
+  claim (result is not none) == @profiles.any(profile => profile.solver == solver)
+  claim if result is some(found) {
+    found.solver == solver and any profile in @profiles { identical(profile, found) }
+  }
 
   @profiles.first_where(profile => profile.solver == solver)
 }
@@ -92,6 +96,23 @@ pub fn Comparison.profile(self, solver: Str) -> read Profile? {
 // Narrows the comparison to some of its problems, with the same targets. Returns none if there are
 // no names, or if one of them isn't a problem here.
 pub fn Comparison.only(self, problems: [Str]) -> Comparison? {
+  claim (result is not none)
+    == (problems.size > 0 and every name in problems { @has_problem(name) })
+
+  claim if result is some(narrowed) {
+    narrowed.profiles.size == @profiles.size
+      and every at, profile in @profiles { narrowed.profiles[at].is_part_of(profile, problems) }
+  }
+
+  claim if result is some(narrowed) {
+    every name: Text {
+      identical(
+        narrowed.targets.get(name),
+        if problems.has(name) { @targets.get(name) } else { none },
+      )
+    }
+  }
+
   names = Set.of(problems)
   known = Set.of(@profiles[0].trials.map(trials => trials.problem[..]))
   if names.is_empty() or not known.has_all(names) { return none }
@@ -99,6 +120,10 @@ pub fn Comparison.only(self, problems: [Str]) -> Comparison? {
   var targets = copy @targets
   targets.retain((name, _) => names.has(name))
   profiles = @profiles.map(profile => profile.only(names))
+  prove every at, profile in @profiles { profiles[at].is_part_of(profile, problems) } by {
+    a_set_keeps_the_same_problems(profile, names, problems)
+  }
+
   prove every at, profile in profiles { list_the_same_problems(profile, profiles[0]) } by {
     narrowing_keeps_lists_alike(@profiles[at].trials, @profiles[0].trials, names)
   }
@@ -126,6 +151,10 @@ pub spec fn Comparison.records_every_run(
   (every run in runs { problems.any(problem => problem.name == run.problem) })
     and (every run in runs { @profiles.any(profile => profile.solver == run.solver) })
     and every profile in @profiles { is_from_its_runs(profile, problems, runs, @targets, gaps) }
+}
+
+pub spec fn Comparison.has_problem(self, name: Str) -> Bool {
+  any trials in @profiles[0].trials { trials.problem == name }
 }
 
 spec fn is_from_its_runs(

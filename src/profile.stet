@@ -262,6 +262,13 @@ spec fn belongs_at(
     }
 }
 
+// It has all that the whole profile has on these problems, unchanged, and nothing else.
+pub spec fn Profile.is_part_of(self, whole: Profile, problems: [Str]) -> Bool {
+  @solver == whole.solver
+    and identical(@summaries, whole.summaries.filter(summary => problems.has(summary.problem)))
+    and identical(@trials, whole.trials.filter(trials => problems.has(trials.problem)))
+}
+
 pub spec fn Profile.summarizes(self, runs: [Run], problems: [Problem]) -> Bool {
   are_summaries_of(@summaries, runs, problems)
 }

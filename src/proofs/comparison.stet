@@ -31,3 +31,17 @@ proof fn narrowing_keeps_lists_alike(all: [Trials], others: [Trials], names: Set
     narrowing_keeps_lists_alike(all[..all.size - 1], others[..all.size - 1], names)
   }
 }
+
+proof fn a_set_keeps_the_same_problems(profile: Profile, names: Set<Str>, problems: [Str]) {
+  require every name: Str { names.has(name) == problems.has(name) }
+
+  claim identical(
+    profile.summaries.filter(summary => names.has(summary.problem)),
+    profile.summaries.filter(summary => problems.has(summary.problem)),
+  )
+
+  claim identical(
+    profile.trials.filter(trials => names.has(trials.problem)),
+    profile.trials.filter(trials => problems.has(trials.problem)),
+  )
+}
