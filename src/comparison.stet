@@ -1,9 +1,9 @@
 // Every solver's results, against the same targets.
 
-part complements, division, leads, proofs/comparison
+part complements, division, leads, proofs/comparison, proofs/leads
 
 import ./greedy { Plan, Turn }
-import ./profile { Profile, Tally }
+import ./profile { Profile, Tally, start_of }
 import ./refusals { Refusal, can_be_compared, check_input, cover, have_own_names }
 import ./runs { Effort, Run, counts }
 import ./scores { Scale, Score }

@@ -14,34 +14,87 @@ pub data Lead {
 
 // Returns the solvers that have the largest share at this budget, unless that share is 0.
 pub fn Comparison.leaders_at(self, budget: Effort) -> List<Text> {
-  @names_of(leading(@profiles.map(profile => profile.tally(budget))))
+  claim result == @leaders_by(budget)
+
+  tallies = @profiles.map(profile => profile.tally(budget))
+  ahead = leading(tallies)
+  proof leading_finds_the_leaders(self, tallies, ahead, budget)
+  @names_of(ahead)
 }
 
 // The first lead starts at a budget of 0, and each of the others at a budget where the leaders
 // change.
 pub fn Comparison.leads(self) -> List<Lead> {
+  claim result.size > 0 and result[0].start == 0
+  claim every at in 1..result.size {
+    result[at - 1].start < result[at].start and result[at - 1].leaders != result[at].leaders
+  }
+
+  claim every at, lead in result {
+    every budget in lead.start..lead_start(result, at + 1, Int.max_value() + 1) {
+      lead.leaders == @leaders_by(budget)
+    }
+  }
+
   curves = @profiles.map(profile => profile.curve())
-  var steps = List<Step>()
-  for solver, curve in curves { steps.append(curve.map(tally => Step { solver, tally })) }
-  steps.sort_by_int(step => step.tally.budget)
+  steps = merged(curves)
+  proof merged_steps_last(self, curves, steps)
 
   var tallies = curves.map(curve => curve[0]), leads = List<Lead>()
+  spec var covered = 0
+  for at, step in steps {
+    invariant @is_caught_up(tallies, steps, at)
+    invariant covered == step_budget(steps, at)
+    invariant @are_leads_up_to(leads, covered)
 
-  // All the steps at one budget are taken together, or a tie would look like a brief lead.
-  for together in steps.chunks_by(step => step.tally.budget) {
-    for step in together { tallies[step.solver] = step.tally }
-    budget = together[0].tally.budget
+    proof taking_a_step_catches_up(self, tallies, steps, at)
+    tallies[step.solver] = step.tally
+    budget = step.tally.budget
+
+    // All the steps at one budget are taken together, or a tie would look like a brief lead.
+    if steps.get(at + 1)?.tally.budget == budget { continue }
+
     ahead = leading(tallies)
     leaders = @names_of(ahead)
-    if leads.last()?.leaders != leaders {
-      leads.push(Lead { start: budget, leaders, in_doubt_from: none })
+    spec covered = step_budget(steps, at + 1)
+    prove every later in budget..covered { leaders == @leaders_by(later) } by {
+      tallies_last_until_the_next_step(self, tallies, steps, at + 1, later)
+      leading_finds_the_leaders(self, tallies, ahead, later)
     }
 
-    edit lead = leads[leads.size - 1]
-    if lead.in_doubt_from is none and is_in_doubt(tallies, ahead) { lead.in_doubt_from = budget }
+    spec before = leads
+    record(edit leads, budget, leaders, is_in_doubt(tallies, ahead))
+    proof recording_extends_the_leads(self, before, leads, budget, covered, leaders)
   }
 
   leads
+}
+
+fn record(edit leads: List<Lead>, budget: Effort, leaders: [Text], is_doubtful: Bool) {
+  claim is_recorded(old leads, leads, budget, leaders)
+
+  if leads.last()?.leaders != leaders {
+    leads.push(Lead { start: budget, leaders, in_doubt_from: none })
+  }
+
+  edit lead = leads[leads.size - 1]
+  if lead.in_doubt_from is none and is_doubtful { lead.in_doubt_from = budget }
+}
+
+// Every solver's steps, in order of budget.
+fn merged(curves: [List<Tally>]) -> List<Step> {
+  claim result.sorted((a, b) => a.tally.budget < b.tally.budget)
+  claim are_steps_of(result, curves)
+
+  var steps = List<Step>()
+  for solver, curve in curves {
+    invariant are_steps_of(steps, curves[..solver])
+
+    steps.append(curve.map(tally => Step { solver, tally }))
+  }
+
+  steps.sort_by_int(step => step.tally.budget)
+  steps
 }
 
 type Step { solver: Size, tally: Tally }
@@ -53,6 +106,7 @@ fn Comparison.names_of(self, solvers: [Size]) -> List<Text> {
 // Returns the leaders' positions.
 fn leading(tallies: [Tally]) -> List<Size> {
   claim every solver in result { solver < tallies.size }
+  claim every at in 1..result.size { result[at - 1] < result[at] }
   claim every solver, tally in tallies {
     result.has(solver)
       == (tally.share > 0.0 and not tallies.any(other => other.share > tally.share))
@@ -64,6 +118,8 @@ fn leading(tallies: [Tally]) -> List<Size> {
     invariant every leader in leaders {
       leader < solver and tallies[leader].share == top and top > 0.0
     }
+
+    invariant every at in 1..leaders.size { leaders[at - 1] < leaders[at] }
 
     if top > 0.0 and tally.share == top { leaders.push(solver) }
   }
@@ -92,4 +148,22 @@ fn is_in_doubt(tallies: [Tally], leaders: [Size]) -> Bool {
   }
 
   false
+}
+
+// The claims are written in terms of these definitions.
+
+// The solvers that have reached something and have nobody ahead of them, in the usual order.
+pub spec fn Comparison.leaders_by(self, budget: Int) -> [Text] {
+  opaque
+
+  @profiles.filter(profile => @is_ahead(profile, budget)).map(profile => profile.solver)
+}
+
+spec fn Comparison.is_ahead(self, profile: Profile, budget: Int) -> Bool {
+  profile.share_by(budget) > 0.0
+    and every other in @profiles { other.share_by(budget) <= profile.share_by(budget) }
+}
+
+pub spec fn lead_start(leads: [Lead], at: Int, end: Int) -> Int {
+  if 0 <= at < leads.size { leads[at].start } else { end }
 }

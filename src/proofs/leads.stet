@@ -1,0 +1,219 @@
+// Why one pass over all the solvers' steps finds the leaders at every budget.
+
+part of comparison
+
+proof fn leading_finds_the_leaders(
+  comparison: Comparison,
+  tallies: [Tally],
+  ahead: [Size],
+  budget: Int,
+) {
+  require comparison.has_shares(tallies, budget)
+  require every solver in ahead { solver < tallies.size }
+  require every at in 1..ahead.size { ahead[at - 1] < ahead[at] }
+  require every solver, tally in tallies {
+    ahead.has(solver) == (tally.share > 0.0 and not tallies.any(other => other.share > tally.share))
+  }
+
+  claim comparison.names_at(ahead) == comparison.leaders_by(budget)
+
+  prove every solver, profile in comparison.profiles {
+    ahead.has(solver) == comparison.is_ahead(profile, budget)
+  }
+
+  positions_pick_the_leaders(comparison, ahead, comparison.profiles.size, budget)
+}
+
+spec fn Comparison.has_shares(self, tallies: [Tally], budget: Int) -> Bool {
+  tallies.size == @profiles.size
+    and every solver, profile in @profiles { tallies[solver].share == profile.share_by(budget) }
+}
+
+spec fn Comparison.names_at(self, solvers: [Size]) -> [Text] {
+  solvers.map(solver => @profiles[min(solver, @profiles.size - 1)].solver)
+}
+
+proof fn positions_pick_the_leaders(comparison: Comparison, ahead: [Size], done: Int, budget: Int) {
+  require 0 <= done <= comparison.profiles.size
+  require every solver in ahead { solver < done }
+  require every at in 0..ahead.size {
+    every earlier in 0..at { ahead[earlier] < ahead[at] }
+  }
+
+  require every solver in 0..done {
+    ahead.has(solver) == comparison.is_ahead(comparison.profiles[solver], budget)
+  }
+
+  claim comparison.names_at(ahead)
+    == comparison.profiles[..done]
+      .filter(profile => comparison.is_ahead(profile, budget))
+      .map(profile => profile.solver)
+
+  if done > 0 {
+    if ahead.has(done - 1) {
+      prove ahead[ahead.size - 1] == done - 1
+      positions_pick_the_leaders(comparison, ahead[..ahead.size - 1], done - 1, budget)
+    } else {
+      positions_pick_the_leaders(comparison, ahead, done - 1, budget)
+    }
+  }
+}
+
+spec fn are_steps_of(steps: [Step], curves: [List<Tally>]) -> Bool {
+  (every step in steps {
+    step.solver < curves.size and any tally in curves[step.solver] { identical(tally, step.tally) }
+  })
+    and every solver, curve in curves {
+      every tally in curve { has_step(steps, solver, tally.budget) }
+    }
+}
+
+spec fn has_step(steps: [Step], solver: Int, budget: Int) -> Bool {
+  any step in steps { step.solver == solver and step.tally.budget == budget }
+}
+
+spec fn step_budget(steps: [Step], at: Int) -> Int {
+  if 0 <= at < steps.size { steps[at].tally.budget } else { Int.max_value() + 1 }
+}
+
+// This tally has the solver's share until the solver's next step.
+spec fn Comparison.lasts(self, solver: Int, tally: Tally, steps: [Step]) -> Bool {
+  opaque
+
+  0 <= solver < @profiles.size and every budget in tally.budget..Int.max_value() + 1 {
+    tally.share == @profiles[solver].share_by(budget) or any step in steps {
+      step.solver == solver and tally.budget < step.tally.budget <= budget
+    }
+  }
+}
+
+proof fn a_step_lasts(comparison: Comparison, solver: Int, curve: [Tally], at: Int, steps: [Step]) {
+  require 0 <= solver < comparison.profiles.size, 0 <= at < curve.size
+  require comparison.profiles[solver].is_traced_by(curve)
+  require every tally in curve { has_step(steps, solver, tally.budget) }
+
+  claim comparison.lasts(solver, curve[at], steps)
+
+  end = start_of(curve, at + 1, Int.max_value() + 1)
+  prove comparison.profiles[solver].holds_until(curve[at], end)
+  prove every budget in curve[at].budget..end {
+    curve[at].share == comparison.profiles[solver].share_by(budget)
+  } by {
+    prove comparison.profiles[solver].is_told_by(curve[at], budget)
+  }
+
+  if at + 1 < curve.size { prove has_step(steps, solver, end) }
+}
+
+proof fn merged_steps_last(comparison: Comparison, curves: [List<Tally>], steps: [Step]) {
+  require curves.size == comparison.profiles.size, are_steps_of(steps, curves)
+  require every solver, profile in comparison.profiles { profile.is_traced_by(curves[solver]) }
+
+  claim every step in steps {
+    step.solver < curves.size and comparison.lasts(step.solver, step.tally, steps)
+  }
+
+  claim every solver, curve in curves {
+    curve.size > 0 and curve[0].budget == 0 and comparison.lasts(solver, curve[0], steps)
+  }
+
+  claim has_step(steps, 0, 0)
+
+  prove every solver, curve in curves {
+    every at in 0..curve.size { comparison.lasts(solver, curve[at], steps) }
+  } by {
+    a_step_lasts(comparison, solver, curve, at, steps)
+  }
+
+  prove every curve in curves { curve.size > 0 and curve[0].budget == 0 }
+  prove has_step(steps, 0, curves[0][0].budget)
+}
+
+// Each solver's tally is from its latest step before `at`.
+spec fn Comparison.is_caught_up(self, tallies: [Tally], steps: [Step], at: Int) -> Bool {
+  tallies.size == @profiles.size
+    and 0 <= at <= steps.size
+    and (every solver, tally in tallies {
+      @lasts(solver, tally, steps)
+        and tally.budget <= if at == 0 { 0 } else { steps[at - 1].tally.budget }
+    })
+    and every step in steps[..at] {
+      step.solver < tallies.size and step.tally.budget <= tallies[step.solver].budget
+    }
+}
+
+proof fn taking_a_step_catches_up(
+  comparison: Comparison,
+  tallies: [Tally],
+  steps: [Step],
+  at: Int,
+) {
+  require comparison.is_caught_up(tallies, steps, at), at < steps.size
+  require steps.sorted((a, b) => a.tally.budget < b.tally.budget)
+  require steps[at].solver < tallies.size
+  require comparison.lasts(steps[at].solver, steps[at].tally, steps)
+
+  claim comparison.is_caught_up(
+    tallies.with_item_at(steps[at].solver, steps[at].tally),
+    steps,
+    at + 1,
+  )
+}
+
+proof fn tallies_last_until_the_next_step(
+  comparison: Comparison,
+  tallies: [Tally],
+  steps: [Step],
+  at: Int,
+  budget: Int,
+) {
+  require comparison.is_caught_up(tallies, steps, at), at > 0
+  require steps.sorted((a, b) => a.tally.budget < b.tally.budget)
+  require steps[at - 1].tally.budget <= budget < step_budget(steps, at)
+
+  claim comparison.has_shares(tallies, budget)
+
+  prove every solver, profile in comparison.profiles {
+    tallies[solver].share == profile.share_by(budget)
+  } by {
+    prove comparison.lasts(solver, tallies[solver], steps)
+    prove every step in steps {
+      not (step.solver == solver and tallies[solver].budget < step.tally.budget <= budget)
+    }
+  }
+}
+
+spec fn Comparison.are_leads_up_to(self, leads: [Lead], end: Int) -> Bool {
+  lead_start(leads, 0, end) == 0
+    and (every at in 1..leads.size { leads[at - 1].leaders != leads[at].leaders })
+    and every at, lead in leads {
+      lead.start < lead_start(leads, at + 1, end)
+        and every budget in lead.start..lead_start(leads, at + 1, end) {
+          lead.leaders == @leaders_by(budget)
+        }
+    }
+}
+
+spec fn is_recorded(before: [Lead], after: [Lead], budget: Int, leaders: [Text]) -> Bool {
+  is_new = before.size == 0 or before[before.size - 1].leaders != leaders
+  after.size == before.size + (if is_new { 1 } else { 0 })
+    and (every at, lead in before {
+      after[at].start == lead.start and identical(after[at].leaders, lead.leaders)
+    })
+    and (not is_new
+      or (after[before.size].start == budget and after[before.size].leaders == leaders))
+}
+
+proof fn recording_extends_the_leads(
+  comparison: Comparison,
+  before: [Lead],
+  after: [Lead],
+  start: Int,
+  end: Int,
+  leaders: [Text],
+) {
+  require comparison.are_leads_up_to(before, start), is_recorded(before, after, start, leaders)
+  require start < end, every budget in start..end { leaders == comparison.leaders_by(budget) }
+
+  claim comparison.are_leads_up_to(after, end)
+}
