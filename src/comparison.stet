@@ -1,14 +1,18 @@
 // Every solver's results, against the same targets.
 
-part complements, division, leads, proofs/comparison, proofs/leads
+part complements, division, leads, proofs/comparison, proofs/division, proofs/leads
 
-import ./greedy { Plan, Turn }
+import ./fractions { is_fraction, rounded, rounding_keeps_order }
+import ./greedy { Plan, Turn, effort_in, takes_nothing_back }
 import ./profile { Profile, Tally, start_of }
 import ./refusals { Refusal, can_be_compared, check_input, cover, have_own_names }
 import ./runs { Effort, Run, counts }
 import ./scores { Scale, Score }
+import ./shares {
+  is_unit_for, part_is_exact, part_of, product_is_a_unit, product_of_runs, score_of,
+}
 import ./targets { Gap, Problem, Targets, are_sound, derive }
-import ./trials { Trials }
+import ./trials { Trials, is_success_by }
 
 pub type Comparison {
   // By the problem's name. A problem has none if nobody found a valid solution to it.

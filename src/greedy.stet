@@ -33,6 +33,10 @@ type Success { effort: Effort, target: Size }
 type Offer { solver: Size, effort: Effort, gain: F64 }
 
 internal fn Plan.new(profiles: [Profile], target_count: Size, budget: Effort) -> Plan {
+  claim result.budget == budget and result.unspent == budget
+  claim result.runners.size == profiles.size
+  claim every solver, profile in profiles { result.runners[solver].solver == profile.solver }
+
   Plan {
     budget,
     turns: [],
@@ -44,21 +48,22 @@ internal fn Plan.new(profiles: [Profile], target_count: Size, budget: Effort) ->
 
 // Takes the best offer until nothing that's affordable would reach another target.
 internal fn Plan.fill(edit self) {
-  while @best_offer() is some(offer) { @give(offer.solver, offer.effort) }
+  claim takes_nothing_back(old @turns, @turns)
+
+  while @best_offer() is some(offer) {
+    invariant takes_nothing_back(old @turns, @turns)
+
+    @give(offer.solver, offer.effort)
+  }
 }
 
-// Takes a solver as far as its last success that's affordable.
-internal fn Plan.give_all_it_can_use(edit self, solver: Size) {
-  runner = @runners[solver]
-  last = runner.successes[runner.passed..].last_where(
-    success => success.effort - runner.given <= @unspent
-  ) else return
-
-  @give(solver, last.effort - runner.given)
-}
-
-fn Plan.give(edit self, solver: Size, effort: Effort) {
+internal fn Plan.give(edit self, solver: Size, effort: Effort) {
   proved require effort <= @unspent
+
+  claim takes_nothing_back(old @turns, @turns)
+  claim if solver < (old self).runners.size {
+    effort_in(@turns, (old self).runners[solver].solver) >= effort
+  }
 
   @runners[solver].advance(effort, edit @miss_chances)
   @unspent -= effort
@@ -104,6 +109,8 @@ fn Offer.beats(self, other: Offer?) -> Bool {
 fn exceeds(amount: F64, other: F64) -> Bool { amount > other * (1.0 + 1e-10) }
 
 fn Runner.new(profile: Profile) -> Runner {
+  claim result.solver == profile.solver
+
   var successes = List<Success>()
   for target, trials in profile.trials {
     successes.append(trials.successes().map(effort => Success { effort, target }))
@@ -121,4 +128,16 @@ fn Runner.advance(edit self, effort: Effort, edit miss_chances: List<F64>) {
     pending -= 1
     @passed += 1
   }
+}
+
+// The claims are written in terms of these definitions.
+
+// All that the turns give to a solver. If it isn't run that's -1, which is before any success.
+pub spec fn effort_in(turns: [Turn], solver: Str) -> Int {
+  if not turns.any(turn => turn.solver == solver) { return -1 }
+  turns.sum(turn => if turn.solver == solver { turn.effort } else { 0 })
+}
+
+pub spec fn takes_nothing_back(before: [Turn], after: [Turn]) -> Bool {
+  every solver: Text { effort_in(before, solver) <= effort_in(after, solver) }
 }

@@ -150,6 +150,26 @@ internal fn Profile.attempts(self) -> Int { @trials.sum(trials => trials.outcome
 
 internal fn Profile.run_counts(self) -> List<Int> { @trials.map(trials => trials.outcomes.size) }
 
+// The least effort that reaches all that this budget does, or none if it reaches nothing.
+internal fn Profile.last_success_by(self, budget: Effort) -> Effort? {
+  claim (result else 0) <= budget
+  claim every trials in @trials {
+    every outcome in trials.outcomes {
+      not is_success_by(outcome, budget)
+        or (result is some(enough) and is_success_by(outcome, enough))
+    }
+  }
+
+  var last: Effort? = none
+  for trials in @trials {
+    for outcome in trials.outcomes {
+      if outcome is :reached(effort) and effort <= budget { last = max(last else 0, effort) }
+    }
+  }
+
+  last
+}
+
 internal fn Profile.scale(self) -> Scale {
   claim is_unit_for(@trials, result.target.value())
   claim result.whole.value() == result.target.value() * @trials.size

@@ -29,12 +29,12 @@ pub spec fn is_unit_for(all: [Trials], unit: Int) -> Bool {
   unit > 0 and every trials in all { unit % trials.outcomes.size == 0 }
 }
 
-spec fn product_of_runs(all: [Trials]) -> Int {
+pub spec fn product_of_runs(all: [Trials]) -> Int {
   last = all.last() else return 1
   product_of_runs(all[..all.size - 1]) * last.outcomes.size
 }
 
-proof fn product_is_a_unit(all: [Trials]) {
+pub proof fn product_is_a_unit(all: [Trials]) {
   claim is_unit_for(all, product_of_runs(all))
 
   if all.last() is some(last) {
@@ -80,6 +80,39 @@ pub proof fn score_is_a_fraction(all: [Trials], unit: Int, budget: Int, view: Vi
   sum_bounds(all, trials => part_of(trials, unit, budget, view), 0, unit)
 }
 
+pub proof fn parts_are_in_proportion(
+  trials: Trials,
+  unit: Int,
+  other: Int,
+  budget: Int,
+  view: View,
+) {
+  require unit % trials.outcomes.size == 0, other % trials.outcomes.size == 0
+
+  claim part_of(trials, unit, budget, view) * other == part_of(trials, other, budget, view) * unit
+
+  prove unit / trials.outcomes.size * other == other / trials.outcomes.size * unit
+}
+
+pub proof fn equal_means_round_alike(
+  score: Int,
+  unit: Int,
+  other: Int,
+  other_unit: Int,
+  size: Int,
+) {
+  require unit > 0, other_unit > 0, size > 0, 0 <= other <= other_unit * size
+  require score * other_unit == other * unit
+
+  claim is_fraction(score, unit * size)
+  claim rounded(score, unit * size) == rounded(other, other_unit * size)
+
+  prove 0 <= score <= unit * size
+
+  rounding_keeps_order(score, unit * size, other, other_unit * size)
+  rounding_keeps_order(other, other_unit * size, score, unit * size)
+}
+
 proof fn scores_are_in_proportion(all: [Trials], unit: Int, other: Int, budget: Int, view: View) {
   require is_unit_for(all, unit), is_unit_for(all, other)
 
@@ -87,8 +120,7 @@ proof fn scores_are_in_proportion(all: [Trials], unit: Int, other: Int, budget: 
 
   if all.last() is some(last) {
     scores_are_in_proportion(all[..all.size - 1], unit, other, budget, view)
-    prove unit / last.outcomes.size * other == other / last.outcomes.size * unit
-    prove part_of(last, unit, budget, view) * other == part_of(last, other, budget, view) * unit
+    parts_are_in_proportion(last, unit, other, budget, view)
   }
 }
 
@@ -104,8 +136,7 @@ pub proof fn any_unit_gives_the_share(all: [Trials], unit: Int, budget: Int, vie
   score_is_a_fraction(all, product, budget, view)
   scores_are_in_proportion(all, unit, product, budget, view)
   (ours, theirs) = (score_of(all, unit, budget, view), score_of(all, product, budget, view))
-  rounding_keeps_order(ours, unit * all.size, theirs, product * all.size)
-  rounding_keeps_order(theirs, product * all.size, ours, unit * all.size)
+  equal_means_round_alike(ours, unit, theirs, product, all.size)
 }
 
 // A share doesn't fall unless some target is credited to fewer runs.
