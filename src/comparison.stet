@@ -61,9 +61,6 @@ fn profile_all(
 
   var profiles = List<Profile>()
   for solver, its_runs in runs.group_by(run => run.solver) {
-    invariant every profile in profiles { is_from_its_runs(profile, problems, runs, targets, gaps) }
-
-    prove identical(its_runs, runs.filter(run => run.solver == solver))
     profiles.push(Profile(solver, its_runs, problems, targets, gaps))
   }
 

@@ -87,9 +87,6 @@ fn Profile.events(self) -> List<Event> {
 
   var events = List<Event>()
   for trials_at, trials in @trials {
-    invariant identical(events, events_of(@trials[..trials_at]))
-    invariant every event in events { event.trials_at < @trials.size }
-
     events.append(trials.outcomes.filter_map(outcome => event_of(outcome, trials_at)))
   }
 

@@ -25,7 +25,6 @@ pub fn Comparison.divide(self, budget: Effort) -> Division {
   greedy = @completed(Plan(@profiles, @target_count(), budget))
   shares = @profiles.map(profile => profile.tally(budget).share)
   best = shares.find_max_by(share => share) else panic("a comparison has a solver")
-  prove every profile in @profiles { shares[best] >= profile.share_by(budget) }
   if greedy.share >= shares[best] { return greedy }
 
   // Cheap gains left too little for a solver that would have done better alone, so it goes first.
@@ -62,6 +61,8 @@ fn Comparison.joint_share(self, division: Division) -> F64 {
   var miss_chances = List.filled(@target_count(), certain)
   for solver, profile in @profiles {
     invariant miss_chances.size == @target_count()
+
+    // The chances are exact for the solvers so far, whichever scales they were counted on.
     invariant are_miss_chances(miss_chances, certain.value(), @profiles[..solver], division.turns)
 
     spec before = miss_chances

@@ -50,11 +50,7 @@ internal fn Plan.new(profiles: [Profile], target_count: Size, budget: Effort) ->
 internal fn Plan.fill(edit self) {
   claim takes_nothing_back(old @turns, @turns)
 
-  while @best_offer() is some(offer) {
-    invariant takes_nothing_back(old @turns, @turns)
-
-    @give(offer.solver, offer.effort)
-  }
+  while @best_offer() is some(offer) { @give(offer.solver, offer.effort) }
 }
 
 internal fn Plan.give(edit self, solver: Size, effort: Effort) {

@@ -47,7 +47,6 @@ pub fn Comparison.leads(self) -> List<Lead> {
     invariant covered == step_budget(steps, at)
     invariant @are_leads_up_to(leads, covered)
 
-    proof taking_a_step_catches_up(self, tallies, steps, at)
     tallies[step.solver] = step.tally
     budget = step.tally.budget
 
@@ -62,9 +61,7 @@ pub fn Comparison.leads(self) -> List<Lead> {
       leading_finds_the_leaders(self, tallies, ahead, later)
     }
 
-    spec before = leads
     record(edit leads, budget, leaders, is_in_doubt(tallies, ahead))
-    proof recording_extends_the_leads(self, before, leads, budget, covered, leaders)
   }
 
   leads
@@ -87,11 +84,7 @@ fn merged(curves: [List<Tally>]) -> List<Step> {
   claim are_steps_of(result, curves)
 
   var steps = List<Step>()
-  for solver, curve in curves {
-    invariant are_steps_of(steps, curves[..solver])
-
-    steps.append(curve.map(tally => Step { solver, tally }))
-  }
+  for solver, curve in curves { steps.append(curve.map(tally => Step { solver, tally })) }
 
   steps.sort_by_int(step => step.tally.budget)
   steps
@@ -115,12 +108,6 @@ fn leading(tallies: [Tally]) -> List<Size> {
   top = top_share(tallies)
   var leaders = List<Size>()
   for solver, tally in tallies {
-    invariant every leader in leaders {
-      leader < solver and tallies[leader].share == top and top > 0.0
-    }
-
-    invariant every at in 1..leaders.size { leaders[at - 1] < leaders[at] }
-
     if top > 0.0 and tally.share == top { leaders.push(solver) }
   }
 

@@ -63,7 +63,6 @@ internal fn Profile.new(
   by_problem = runs.group_by(run => run.problem)
   var summaries = List<Summary>(), trials = List<Trials>()
   for done, problem in problems {
-    invariant cover(runs, problems[..done])
     invariant are_summaries_of(summaries, runs, problems[..done])
     invariant trials.size == done * gaps.size
     invariant are_in_place(trials, runs, problems, targets, gaps)
@@ -74,10 +73,9 @@ internal fn Profile.new(
     prove identical(repeats, runs.filter(run => run.problem == problem.name))
     summaries.push(summarize(problem.name, repeats))
     for at, gap in gaps {
+      // Each problem fills a row of the trials, with a column for each gap.
       invariant trials.size == done * gaps.size + at
-      invariant are_in_place(trials, runs, problems, targets, gaps)
 
-      proof index_splits(done, at, gaps.size)
       target = targets.get(problem.name).map(derived => derived.values[at])
       trials.push(Trials(problem.name, problem.goal, gap, target, repeats))
     }
@@ -219,16 +217,12 @@ pub proof fn falling_short_lowers_the_share(profile: Profile, target: Size, budg
     <= rounded(parts - outcomes.count(outcome => not is_success_by(outcome, budget)), parts)
 
   shares.falling_short_costs_its_part(profile.trials, target, budget)
-  prove outcomes.count(outcome => not is_success_by(outcome, budget))
-    == outcomes.size - profile.trials[target].successes_by(budget)
 }
 
 pub proof fn only_a_success_gives_a_share(profile: Profile, budget: Effort) {
   claim (profile.share_by(budget) > 0.0) == (profile.successes_by(budget) > 0)
 
   shares.only_a_success_gives_a_share(profile.trials, budget)
-  prove (profile.successes_by(budget) > 0)
-    == profile.trials.any(trials => trials.successes_by(budget) > 0)
 }
 
 proof fn attempts_are_counted_once(profile: Profile, budget: Int) {

@@ -27,12 +27,7 @@ internal fn Scale.new(run_counts: [Int], targets: Int) -> Scale {
   for at, count in counts {
     invariant common.value() > 0 and every done in counts[..at] { common.value() % done == 0 }
 
-    factor = missing_factor(common, count)
-    prove every done in counts[..at] { common.value() * factor % done == 0 } by {
-      multiples_divide(common.value(), factor, done)
-    }
-
-    common = common.mul_int(factor)
+    common = common.mul_int(missing_factor(common, count))
   }
 
   Scale.with_target(common, targets)
@@ -47,18 +42,7 @@ fn missing_factor(common: Integer, count: Int) -> Int {
   division = common.div_rem_floor(Integer.from_int(count)) else panic("every target has a run")
   left_over = division.remainder.to_int() else panic("a remainder is below its divisor")
   shared = count.gcd(left_over)
-  spec times = division.quotient.value() * (count / shared) + left_over / shared
-  prove common.value() * (count / shared) == times * count
-  proof division_is_unique(common.value() * (count / shared), count, times, 0)
   count / shared
-}
-
-pub proof fn multiples_divide(number: Int, factor: Int, divisor: Int) {
-  require number >= 0, factor >= 0, divisor > 0, number % divisor == 0
-
-  claim number * factor % divisor == 0
-
-  division_is_unique(number * factor, divisor, number / divisor * factor, 0)
 }
 
 internal fn Scale.with_target(target: Score, targets: Int) -> Scale {

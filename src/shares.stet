@@ -1,7 +1,6 @@
 // What a share is, for the claims to refer to, and what follows from that. None of this runs.
 
 import ./fractions { is_fraction, rounded, rounding_keeps_order, rounding_keeps_the_ends }
-import ./scores { multiples_divide }
 import ./trials { Trials, View }
 
 // The mean, over the targets, of the part of the runs that are credited with each. The denominator
@@ -40,11 +39,6 @@ pub proof fn product_is_a_unit(all: [Trials]) {
   if all.last() is some(last) {
     others = all[..all.size - 1]
     product_is_a_unit(others)
-    prove every trials in others { product_of_runs(all) % trials.outcomes.size == 0 } by {
-      multiples_divide(product_of_runs(others), last.outcomes.size, trials.outcomes.size)
-    }
-
-    division_is_unique(product_of_runs(all), last.outcomes.size, product_of_runs(others), 0)
   }
 }
 
@@ -54,8 +48,6 @@ pub proof fn part_is_exact(trials: Trials, unit: Int, budget: Int, view: View) {
   claim part_of(trials, unit, budget, view) * trials.outcomes.size
     == unit * trials.credited(budget, view)
   claim 0 <= part_of(trials, unit, budget, view) <= unit
-
-  prove 0 <= trials.credited(budget, view) <= trials.outcomes.size
 }
 
 pub proof fn best_case_adds_the_undecided(all: [Trials], unit: Int, budget: Int) {
@@ -73,11 +65,7 @@ pub proof fn score_is_a_fraction(all: [Trials], unit: Int, budget: Int, view: Vi
 
   claim 0 <= score_of(all, unit, budget, view) <= unit * all.size
 
-  prove every trials in all { 0 <= part_of(trials, unit, budget, view) <= unit } by {
-    part_is_exact(trials, unit, budget, view)
-  }
-
-  sum_bounds(all, trials => part_of(trials, unit, budget, view), 0, unit)
+  prove every trials in all { 0 <= part_of(trials, unit, budget, view) <= unit }
 }
 
 pub proof fn parts_are_in_proportion(
@@ -90,8 +78,6 @@ pub proof fn parts_are_in_proportion(
   require unit % trials.outcomes.size == 0, other % trials.outcomes.size == 0
 
   claim part_of(trials, unit, budget, view) * other == part_of(trials, other, budget, view) * unit
-
-  prove unit / trials.outcomes.size * other == other / trials.outcomes.size * unit
 }
 
 pub proof fn equal_means_round_alike(
@@ -106,8 +92,6 @@ pub proof fn equal_means_round_alike(
 
   claim is_fraction(score, unit * size)
   claim rounded(score, unit * size) == rounded(other, other_unit * size)
-
-  prove 0 <= score <= unit * size
 
   rounding_keeps_order(score, unit * size, other, other_unit * size)
   rounding_keeps_order(other, other_unit * size, score, unit * size)
@@ -133,7 +117,6 @@ pub proof fn any_unit_gives_the_share(all: [Trials], unit: Int, budget: Int, vie
   product = product_of_runs(all)
   product_is_a_unit(all)
   score_is_a_fraction(all, unit, budget, view)
-  score_is_a_fraction(all, product, budget, view)
   scores_are_in_proportion(all, unit, product, budget, view)
   (ours, theirs) = (score_of(all, unit, budget, view), score_of(all, product, budget, view))
   equal_means_round_alike(ours, unit, theirs, product, all.size)
@@ -157,19 +140,11 @@ pub proof fn more_credit_never_shares_less(
   unit = product_of_runs(all)
   product_is_a_unit(all)
   any_unit_gives_the_share(all, unit, less, view)
-  any_unit_gives_the_share(all, unit, more, other_view)
   prove every trials in all {
     part_of(trials, unit, less, view) <= part_of(trials, unit, more, other_view)
-  } by {
-    mul_monotonic(
-      trials.credited(less, view),
-      trials.credited(more, other_view),
-      unit / trials.outcomes.size,
-    )
   }
 
   (lower, higher) = (score_of(all, unit, less, view), score_of(all, unit, more, other_view))
-  prove lower <= higher
   rounding_keeps_order(lower, unit * all.size, higher, unit * all.size)
 }
 
@@ -185,15 +160,11 @@ pub proof fn falling_short_costs_its_part(all: [Trials], at: Int, budget: Int) {
 
   unit = product_of_runs(all)
   product_is_a_unit(all)
-  any_unit_gives_the_share(all, unit, budget, :recorded)
   score_is_a_fraction(all.without(at), unit, budget, :recorded)
-  sum_without(all, at, trials => part_of(trials, unit, budget, :recorded))
   part_is_exact(all[at], unit, budget, :recorded)
   (score, part) =
     (score_of(all, unit, budget, :recorded), part_of(all[at], unit, budget, :recorded))
   prove score <= unit * (all.size - 1) + part
-  prove score * runs <= unit * (runs * all.size - short)
-  mul_monotonic(score * runs, unit * (runs * all.size - short), all.size)
   rounding_keeps_order(score, unit * all.size, runs * all.size - short, runs * all.size)
 }
 
@@ -210,7 +181,5 @@ pub proof fn only_a_success_gives_a_share(all: [Trials], budget: Int) {
   prove every trials in all {
     part_of(trials, unit, budget, :recorded) >= 0
       and (part_of(trials, unit, budget, :recorded) > 0) == (trials.successes_by(budget) > 0)
-  } by {
-    part_is_exact(trials, unit, budget, :recorded)
   }
 }

@@ -14,9 +14,6 @@ proof fn lists_follow_the_problems(
   require is_from_its_runs(other, problems, runs, targets, gaps)
 
   claim list_the_same_problems(profile, other)
-
-  prove every at, trials in profile.trials { trials.problem == problems[at / gaps.size].name }
-  prove every at, trials in other.trials { trials.problem == problems[at / gaps.size].name }
 }
 
 proof fn narrowing_keeps_lists_alike(all: [Trials], others: [Trials], names: Set<Str>) {

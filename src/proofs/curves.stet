@@ -87,12 +87,6 @@ proof fn events_score(profile: Profile, done: Int, budget: Int, unit: Int, view:
     events_score(profile, done - 1, budget, unit, view)
     one_target_counts(last.outcomes, done - 1, budget)
     one_target_scores(profile, events, done - 1, budget, unit, view)
-    prove events.sum(event => profile.credit_by(event, budget, unit, view))
-      == part_of(last, unit, budget, view)
-    prove identical(
-      events_of(profile.trials[..done]),
-      events_of(profile.trials[..done - 1]) + events,
-    )
   }
 }
 
@@ -212,7 +206,6 @@ proof fn steps_are_tallies(profile: Profile, curve: [Tally]) {
   claim every at in 1..curve.size { curve[at - 1].share <= curve[at].share }
 
   prove every step in curve { profile.is_told_by(step, step.budget) }
-  prove every at in 1..curve.size { curve[at - 1].budget < curve[at].budget }
   prove every at in 1..curve.size {
     curve[at - 1].reached <= curve[at].reached and curve[at - 1].share <= curve[at].share
   } by {

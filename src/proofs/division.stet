@@ -7,15 +7,8 @@ proof fn chances_are_fractions(profiles: [Profile], turns: [Turn], target: Int) 
 
   if profiles.last() is some(last) {
     others = profiles[..profiles.size - 1]
-    unit = product_of_runs(last.trials)
     chances_are_fractions(others, turns, target)
     one_chance_is_a_fraction(last, turns, target)
-    fractions_multiply(
-      all_miss(others, turns, target),
-      joint_unit(others),
-      one_misses(last, turns, target, unit),
-      unit,
-    )
   }
 }
 
@@ -25,9 +18,6 @@ proof fn one_chance_is_a_fraction(profile: Profile, turns: [Turn], target: Int) 
   claim is_fraction(one_misses(profile, turns, target, unit), unit)
 
   product_is_a_unit(profile.trials)
-  if profile.trials.get(target) is some(trials) {
-    part_is_exact(trials, unit, effort_in(turns, profile.solver), :recorded)
-  }
 }
 
 proof fn fractions_multiply(a: Int, b: Int, c: Int, d: Int) {
@@ -61,12 +51,6 @@ spec fn is_miss_chance(
   chance * joint_unit(profiles) == all_miss(profiles, turns, target) * certain
 }
 
-proof fn equal_fractions_multiply(a: Int, b: Int, c: Int, d: Int, e: Int, f: Int, g: Int, h: Int) {
-  require a * d == c * b, e * h == g * f
-
-  claim (a * e) * (d * h) == (c * g) * (b * f)
-}
-
 // The last solver misses the target `missed` times out of `unit`.
 proof fn one_chance_follows(
   profiles: [Profile],
@@ -87,17 +71,6 @@ proof fn one_chance_follows(
   require missed * product == one_misses(last, turns, target, product) * unit
 
   claim is_miss_chance(chance * missed, certain * unit, profiles, turns, target)
-
-  equal_fractions_multiply(
-    chance,
-    certain,
-    all_miss(others, turns, target),
-    joint_unit(others),
-    missed,
-    unit,
-    one_misses(last, turns, target, product),
-    product,
-  )
 }
 
 proof fn misses_are_in_proportion(profile: Profile, turns: [Turn], target: Int, unit: Int) {
@@ -227,15 +200,12 @@ proof fn all_miss_no_more_than_one(profiles: [Profile], turns: [Turn], solver: I
   (last, others) = (profiles[profiles.size - 1], profiles[..profiles.size - 1])
   (chance, certain) = (all_miss(others, turns, target), joint_unit(others))
   last_unit = product_of_runs(last.trials)
-  last_missed = one_misses(last, turns, target, last_unit)
   chances_are_fractions(others, turns, target)
   one_chance_is_a_fraction(last, turns, target)
   if solver == others.size {
     fractions_multiply(chance, certain, missed, unit)
   } else {
     all_miss_no_more_than_one(others, turns, solver, target)
-    one_chance_is_a_fraction(profiles[solver], turns, target)
-    mul_monotonic(last_missed, last_unit, chance * unit)
     mul_monotonic(chance * unit, missed * certain, last_unit)
   }
 }
@@ -277,7 +247,6 @@ proof fn joining_others_never_shares_less(profiles: [Profile], turns: [Turn], so
   joint_score_is_a_fraction(profiles, turns, all.size)
   joining_others_never_scores_less(profiles, turns, solver, all.size)
   (alone, joint) = (score_of(all, unit, effort, :recorded), joint_score(profiles, turns, all.size))
-  mul_monotonic(alone * joint_unit(profiles), joint * unit, all.size)
   rounding_keeps_order(alone, unit * all.size, joint, joint_unit(profiles) * all.size)
 }
 

@@ -17,10 +17,6 @@ proof fn leading_finds_the_leaders(
 
   claim comparison.names_at(ahead) == comparison.leaders_by(budget)
 
-  prove every solver, profile in comparison.profiles {
-    ahead.has(solver) == comparison.is_ahead(profile, budget)
-  }
-
   positions_pick_the_leaders(comparison, ahead, comparison.profiles.size, budget)
 }
 
@@ -96,13 +92,6 @@ proof fn a_step_lasts(comparison: Comparison, solver: Int, curve: [Tally], at: I
 
   end = start_of(curve, at + 1, Int.max_value() + 1)
   prove comparison.profiles[solver].holds_until(curve[at], end)
-  prove every budget in curve[at].budget..end {
-    curve[at].share == comparison.profiles[solver].share_by(budget)
-  } by {
-    prove comparison.profiles[solver].is_told_by(curve[at], budget)
-  }
-
-  if at + 1 < curve.size { prove has_step(steps, solver, end) }
 }
 
 proof fn merged_steps_last(comparison: Comparison, curves: [List<Tally>], steps: [Step]) {
@@ -124,9 +113,6 @@ proof fn merged_steps_last(comparison: Comparison, curves: [List<Tally>], steps:
   } by {
     a_step_lasts(comparison, solver, curve, at, steps)
   }
-
-  prove every curve in curves { curve.size > 0 and curve[0].budget == 0 }
-  prove has_step(steps, 0, curves[0][0].budget)
 }
 
 // Each solver's tally is from its latest step before `at`.
@@ -142,24 +128,6 @@ spec fn Comparison.is_caught_up(self, tallies: [Tally], steps: [Step], at: Int) 
     }
 }
 
-proof fn taking_a_step_catches_up(
-  comparison: Comparison,
-  tallies: [Tally],
-  steps: [Step],
-  at: Int,
-) {
-  require comparison.is_caught_up(tallies, steps, at), at < steps.size
-  require steps.sorted((a, b) => a.tally.budget < b.tally.budget)
-  require steps[at].solver < tallies.size
-  require comparison.lasts(steps[at].solver, steps[at].tally, steps)
-
-  claim comparison.is_caught_up(
-    tallies.with_item_at(steps[at].solver, steps[at].tally),
-    steps,
-    at + 1,
-  )
-}
-
 proof fn tallies_last_until_the_next_step(
   comparison: Comparison,
   tallies: [Tally],
@@ -172,15 +140,6 @@ proof fn tallies_last_until_the_next_step(
   require steps[at - 1].tally.budget <= budget < step_budget(steps, at)
 
   claim comparison.has_shares(tallies, budget)
-
-  prove every solver, profile in comparison.profiles {
-    tallies[solver].share == profile.share_by(budget)
-  } by {
-    prove comparison.lasts(solver, tallies[solver], steps)
-    prove every step in steps {
-      not (step.solver == solver and tallies[solver].budget < step.tally.budget <= budget)
-    }
-  }
 }
 
 spec fn Comparison.are_leads_up_to(self, leads: [Lead], end: Int) -> Bool {
@@ -202,18 +161,4 @@ spec fn is_recorded(before: [Lead], after: [Lead], budget: Int, leaders: [Text])
     })
     and (not is_new
       or (after[before.size].start == budget and after[before.size].leaders == leaders))
-}
-
-proof fn recording_extends_the_leads(
-  comparison: Comparison,
-  before: [Lead],
-  after: [Lead],
-  start: Int,
-  end: Int,
-  leaders: [Text],
-) {
-  require comparison.are_leads_up_to(before, start), is_recorded(before, after, start, leaders)
-  require start < end, every budget in start..end { leaders == comparison.leaders_by(budget) }
-
-  claim comparison.are_leads_up_to(after, end)
 }
