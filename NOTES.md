@@ -31,13 +31,15 @@ SPEC.md is a brief, so these were decided here. The owner may want them otherwis
 - A problem with no valid solution has no targets, and counts as a miss for each gap for everyone.
 - A finished or failed run with a point after its end is refused. So are no runs, no gaps, a problem
   that's listed twice, and a run on one that isn't listed.
+- In a summary, a point that's both invalid and late counts as each.
 - A finished or failed run is never undecided, however early it ended.
 - Solvers are listed in the byte order of their names.
 - In a division, a tie between rates goes to the larger gain, and then to the first solver. Rates or
   gains tie if they're within one part in ten billion, so that rounding doesn't decide.
 - Solvers tie when their exact shares round to the same float. Nobody leads while every share is 0.
+- Of pairs with the same gain, the one with the larger share comes first.
 - The median effort is over all runs, so there's none if fewer than half reached the target.
 - A division never takes a solver past its last recorded success. A turn of 0 effort means that the
   solver's starting point already reaches a target.
 - If the greedy turns would do worse than the best single solver, that solver goes first, and what
-  it leaves is handed out greedily.
+  it leaves is handed out greedily. Of two that are equally good, it's the first by name.

@@ -78,25 +78,52 @@ A study of 60,000 runs and 3 million points goes through every call in under a s
 time in proportion to the successes times its greedy steps, which at worst is quadratic.
 
 ## What's proved
-- `compare` records one outcome for every run at every target of its problem, whether or not the run
-  reached it. A tally's count of attempts is all of that solver's outcomes.
+The proofs cover the calls that return or are refused. They rely on the claims of Stet's own
+libraries, including its big integers.
+
+**What `compare` records**
+- It refuses just these: no runs, no gaps, a problem that's listed twice, a run on one that isn't
+  listed, a finished or failed run with a point after its end, and a solver with no run on some
+  problem. It accepts everything else.
+- It lists each solver once, in byte order. It records one outcome for every run at every target of
+  its problem, whether or not the run reached it, under that target's own problem and gap. The
+  summaries count those runs and their points exactly.
 - An outcome is a success exactly when the run had a valid solution that was good enough, no later
   than its cutoff, and it's at the earliest such effort.
 - A problem has targets exactly when one of its runs has a valid solution. They lie between a best
   value and a baseline, each of which is a valid solution's value or one that you gave, and no valid
   solution beats that best.
-- The count of targets reached, in a tally and at each step of a curve, is exactly the successes
-  within that budget, and it never falls as the budget grows.
-- Given the solvers' shares, the leaders are exactly those whose share is above 0 and unbeaten.
+- `only` keeps every solver, and the named problems' targets, outcomes and summaries, unchanged and
+  with no others. It returns none just when there are no names, or one isn't a problem here.
+
+**Tallies and curves**
+- A tally's counts of attempts, of those reached and of those undecided are exact.
+- Its share is the mean, over the targets, of the successes divided by all the runs. That's worked
+  out exactly, and only then rounded to a float. The best case also counts the undecided attempts.
+- Each run that fell short of a target takes its whole part off the share, before rounding. A share
+  is above 0 exactly when something was reached, and is never above its best case, or above 1.
+- The count reached, the share and the best case never fall as the budget grows.
+- A curve leaves out no step: each of its tallies holds at every budget until the next.
+
+**Leaders**
+- `leaders_at` names exactly the solvers whose share is above 0 and unbeaten.
+- `leads` names the same ones at every budget, and starts a new lead just where they change.
+
+**Divisions**
 - A division's turns and its unspent effort add up to the budget, and none of them is negative.
+- Its share is the one that its turns would give if the solvers were independent, and it's never
+  below the share of any one solver that's given the whole budget.
 
 ## What's only tested
-These are tested by examples, and against a plain model on random studies:
+These are tested by examples, and against a plain model on random studies. Those have up to three
+solvers and three problems, with the default gaps or others, and with targets that round.
 - just where the baseline and the targets fall, and that removing invalid solutions never moves them
-- the shares, the undecided counts, and the median and expected efforts
-- that a curve leaves out no step, and where leads start and come into doubt
-- the pairs' gains
-- that a division is greedy, and that its share is right and never below any one solver's
+- the median and expected efforts
+- where a lead comes into doubt, and that a curve has no needless step
+- the pairs' shares and gains, and their order by gain
+- that a division's turns are the greedy ones, at budgets from 0 up, with ties broken as NOTES.md
+  says, and that what it leaves unspent would reach nothing more
 
-Which input is refused, the summaries and `only` are tested by examples alone. The proofs cover the
-calls that return a result. Indexes and sums are checked at run time.
+Rounding is proved to keep the shares in order, but that it gives the nearest float is only tested.
+It may not for a share below 2^-52. Which Refusal you get, and its words, are tested by examples
+alone. Indexes and sums are checked at run time, and the greedy loop isn't proved to end.
