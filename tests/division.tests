@@ -110,3 +110,14 @@ test "a rate that's better by one part in a billion isn't a tie" {
 
   expect turns_of(compare_on_best(runs).divide(2_000_000_000)) == [("b", 1_000_000_000)]
 }
+
+test "one more unit of budget doesn't lose a target" {
+  runs = across("quick", [1, none, none, none, none, none, none, none, none, none])
+    + across("cheap", [none, 3, 3, none, none, none, none, none, none, none])
+    + across("slow", [none, none, none, 8, 8, none, none, none, none, none])
+    + across("thorough", [none, none, none, none, none, 10, 10, 10, 10, 10])
+
+  comparison = compare_on_best(runs)
+  expect comparison.divide(11).share == 0.6
+  expect comparison.divide(12).share == 0.6
+}
