@@ -1,6 +1,6 @@
 import profiles { Comparison, Pair, Tally }
 import ./model { Study, Target, has_reached, is_undecided }
-import ./studies { horizon, study_from }
+import ./studies { horizon, lumpy_study_from, study_from }
 
 fn compared(study: Study) -> Comparison {
   gaps = study.own_gaps else return profiles.compare(study.problems, study.runs)
@@ -217,6 +217,15 @@ test "a division has the model's turns, however tight the budget" (seed: u64) {
   comparison = compared(study)
   for budget in 0..=2 * horizon {
     expect comparison.divide(budget) == study.divide(targets, budget, horizon)
+  }
+}
+
+test "more budget never gives a division a smaller share" (seeds: [u64; 10]) {
+  for seed in seeds {
+    for study in [study_from(seed), lumpy_study_from(seed)] {
+      comparison = compared(study)
+      expect List.filled_by(3 * horizon, budget => comparison.divide(budget).share).is_sorted()
+    }
   }
 }
 

@@ -27,6 +27,37 @@ pub fn study_from(seed: u64) -> Study {
   study
 }
 
+// A study in which each solver solves a few problems at once, so that a division has to choose
+// between large turns and small ones.
+pub fn lumpy_study_from(seed: u64) -> Study {
+  var rng = random.new(seed)
+  problems = List.filled_by(12, at => Problem { name: "p{at}" })
+  var study = Study { problems, solvers: solver_names[..5], runs: [], own_gaps: [0.0] }
+  for solver in study.solvers {
+    effort = rng.below(horizon + 1)
+    solved = some_of(edit rng, problems.map(problem => problem.name), 1 + rng.below(1 + effort / 2))
+    for problem in problems {
+      for _ in 0..1 + rng.below(2) {
+        point = Point {
+          effort: if rng.below(10) == 0 { rng.below(horizon + 1) } else { effort },
+          value: 0.0,
+          is_valid: solved.has(problem.name) and rng.below(10) > 0,
+        }
+
+        study.runs.push(Run {
+          solver,
+          problem: problem.name,
+          history: [point],
+          ending: :finished,
+          spent: horizon,
+        })
+      }
+    }
+  }
+
+  study
+}
+
 fn some_of(edit rng: Rng, names: [Text], count: Int) -> List<Text> {
   var shuffled = copy names
   rng.shuffle(edit shuffled)
