@@ -2,6 +2,10 @@
 
 ## Open questions
 SPEC.md is a brief, so these were decided here. The owner may want them otherwise.
+- **Does "never falls as the budget grows" cover a division too?** Here it does. The price is that a
+  division that ends with a shortcut (see README.md) can leave effort that would reach another
+  target. Handing that out would gain a little at a few budgets, but then a larger budget would
+  sometimes get a worse division than a smaller one.
 - **Does a run that crashed keep what it found first?** Here it does. A user who doesn't trust
   those solutions can mark them invalid.
 - **Does a solution found after the cutoff count?** Here it neither reaches nor sets a target, since
@@ -17,7 +21,8 @@ SPEC.md is a brief, so these were decided here. The owner may want them otherwis
 2. A run succeeds only from the effort at which it had a good enough solution. Being cut off never
    counts as a success.
 3. An invalid solution never sets a target, and never reaches one.
-4. The count of targets reached never falls as the budget grows.
+4. The count of targets reached never falls as the budget grows. Nor does a division's share, beyond
+   the margin for ties below.
 5. A solver is called the leader only where nobody is ahead of it, and a tie is shown as a tie.
 6. A division of effort never spends more than the budget.
 7. A division of effort never does worse than giving the whole budget to one solver.
@@ -41,5 +46,5 @@ SPEC.md is a brief, so these were decided here. The owner may want them otherwis
 - The median effort is over all runs, so there's none if fewer than half reached the target.
 - A division never takes a solver past its last recorded success. A turn of 0 effort means that the
   solver's starting point already reaches a target.
-- If the greedy turns would do worse than the best single solver, that solver goes first, and what
-  it leaves is handed out greedily. Of two that are equally good, it's the first by name.
+- A division takes a shortcut only if that beats the plain greedy turns. Of equally good shortcuts
+  it takes the earliest, then the first solver's, and then the shortest.

@@ -69,10 +69,12 @@ with every problem weighing the same however often it was run. Past its cutoff, 
 short is *undecided*. It still counts against `share`, and `best_case_share` shows how much of a
 difference that could make.
 
-A division keeps giving the next turn to the solver that adds the most share for its effort. It
-assumes that each solver runs once, can be paused and resumed, and is independent of the others. It's
-a heuristic, and its share is measured on the runs that it was fitted to, so expect less on new
-problems.
+A division keeps giving the next turn to the solver that adds the most share for its effort. Cheap
+turns can leave too little for a large one, so where it does better, it takes a *shortcut*: it stops
+early, and ends with the one turn that adds the most share. What a shortcut leaves stays unspent.
+A division assumes that each solver runs once, can be paused and resumed, and is independent of the
+others. It's a heuristic, and its share is measured on the runs that it was fitted to, so expect less
+on new problems.
 
 A study of 60,000 runs and 3 million points goes through every call in under a second. `divide` takes
 time in proportion to the successes times its greedy steps, which at worst is quadratic.
@@ -116,13 +118,15 @@ libraries, including its big integers.
 
 ## What's only tested
 These are tested by examples, and against a plain model on random studies. Those have up to three
-solvers and three problems, with the default gaps or others, and with targets that round.
+solvers and three problems, with the default gaps or others, and with targets that round. Divisions
+are also tried with five solvers and twelve problems.
 - just where the baseline and the targets fall, and that removing invalid solutions never moves them
 - the median and expected efforts
 - where a lead comes into doubt, and that a curve has no needless step
 - the pairs' shares and gains, and their order by gain
 - that a division's turns are the greedy ones, at budgets from 0 up, with ties broken as NOTES.md
-  says, and that what it leaves unspent would reach nothing more
+  says, and that what it leaves unspent would reach nothing more, unless it took a shortcut
+- that a division's share never falls as the budget grows
 
 Rounding is proved to keep the shares in order, but that it gives the nearest float is only tested.
 It may not for a share below 2^-52. Which Refusal you get, and its words, are tested by examples

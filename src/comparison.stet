@@ -3,7 +3,7 @@
 part complements, division, leads, proofs/comparison, proofs/division, proofs/leads
 
 import ./fractions { is_fraction, rounded, rounding_keeps_order }
-import ./greedy { Plan, Turn, effort_in, takes_nothing_back }
+import ./greedy { Plan, Turn, effort_in }
 import ./profile { Profile, Tally, start_of }
 import ./refusals { Refusal, can_be_compared, check_input, cover, have_own_names }
 import ./runs { Effort, Run, counts }

@@ -4,7 +4,7 @@ part of comparison
 
 pub data Division {
   turns: List<Turn>,
-  unspent: Effort,  // No recorded run suggests that spending this would reach another target.
+  unspent: Effort,  // What the turns leave of the budget.
   share: F64,       // The expected share of the targets that at least one of the solvers reaches.
 }
 
@@ -22,15 +22,17 @@ pub fn Comparison.divide(self, budget: Effort) -> Division {
   claim result.share == joint_share_of(@profiles, result.turns)
   claim every profile in @profiles { result.share >= profile.share_by(budget) }
 
-  greedy = @completed(Plan(@profiles, @target_count(), budget))
+  var mixed = Plan(@profiles, @target_count(), budget)
+  mixed.fill()
+  greedy = @division_of(mixed)
   shares = @profiles.map(profile => profile.tally(budget).share)
   best = shares.find_max_by(share => share) else panic("a comparison has a solver")
   if greedy.share >= shares[best] { return greedy }
 
-  // Cheap gains left too little for a solver that would have done better alone, so it goes first.
-  var plan = Plan(@profiles, @target_count(), budget)
-  if @profiles[best].last_success_by(budget) is some(effort) { plan.give(best, effort) }
-  division = @completed(plan)
+  // The plan compares floats, so it can miss that a solver does very slightly better alone.
+  var alone = Plan(@profiles, @target_count(), budget)
+  if @profiles[best].last_success_by(budget) is some(effort) { alone.give(best, effort) }
+  division = @division_of(alone)
   proof joining_others_never_shares_less(@profiles, division.turns, best)
   proof covering_its_successes_keeps_the_share(
     @profiles[best],
@@ -41,12 +43,10 @@ pub fn Comparison.divide(self, budget: Effort) -> Division {
   division
 }
 
-fn Comparison.completed(self, take plan: Plan) -> Division {
-  claim result.turns.sum(turn => turn.effort) + result.unspent == (old plan).budget
+fn Comparison.division_of(self, plan: Plan) -> Division {
+  claim identical(result.turns, plan.turns) and result.unspent == plan.unspent
   claim result.share == joint_share_of(@profiles, result.turns)
-  claim takes_nothing_back((old plan).turns, result.turns)
 
-  plan.fill()
   var division = Division { turns: plan.turns, unspent: plan.unspent, share: 0.0 }
   division.share = @joint_share(division)
   division

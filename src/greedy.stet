@@ -32,6 +32,12 @@ type Success { effort: Effort, target: Size }
 // A possible next turn, and how many new targets it's expected to reach.
 type Offer { solver: Size, effort: Effort, gain: F64 }
 
+// Of the offers that a plan can afford, the one with the best rate and the one with the most gain.
+type Offers { fastest: Offer, largest: Offer }
+
+// The first `kept` of the fastest offers and then `last`, with the gain from them all.
+type Shortcut { kept: Size, last: Offer, gain: F64 }
+
 internal fn Plan.new(profiles: [Profile], target_count: Size, budget: Effort) -> Plan {
   claim result.budget == budget and result.unspent == budget
   claim result.runners.size == profiles.size
@@ -46,17 +52,49 @@ internal fn Plan.new(profiles: [Profile], target_count: Size, budget: Effort) ->
   }
 }
 
-// Takes the best offer until nothing that's affordable would reach another target.
 internal fn Plan.fill(edit self) {
-  claim takes_nothing_back(old @turns, @turns)
+  chosen = @chosen_offers()
+  for at, offer in chosen {
+    invariant effort_of(chosen[at..]) <= @unspent
 
-  while @best_offer() is some(offer) { @give(offer.solver, offer.effort) }
+    @give(offer.solver, offer.effort)
+  }
+}
+
+// Takes the fastest offer for as long as there is one. That can leave too little for a large offer,
+// so it may be better to stop at some point and end with the largest, which is called a shortcut.
+//
+// What a shortcut leaves mustn't be handed out. A larger budget could take another shortcut that
+// leaves less, and so reach fewer targets in all.
+fn Plan.chosen_offers(self) -> List<Offer> {
+  claim effort_of(result) <= @unspent
+
+  var trial = copy self, taken = List<Offer>(), gain = 0.0, shortcut: Shortcut? = none
+  while trial.offers() is some(offers) {
+    invariant effort_of(taken) + trial.unspent == @unspent
+    invariant if shortcut is some(found) {
+      found.kept <= taken.size and effort_of(taken[..found.kept]) + found.last.effort <= @unspent
+    }
+
+    ending = Shortcut { kept: taken.size, last: offers.largest, gain: gain + offers.largest.gain }
+    if exceeds(ending.gain, shortcut?.gain else 0.0) { shortcut = ending }
+
+    trial.give(offers.fastest.solver, offers.fastest.effort)
+    taken.push(offers.fastest)
+    gain += offers.fastest.gain
+  }
+
+  if shortcut is some(better) and exceeds(better.gain, gain) {
+    taken.truncate(better.kept)
+    taken.push(better.last)
+  }
+
+  taken
 }
 
 internal fn Plan.give(edit self, solver: Size, effort: Effort) {
   proved require effort <= @unspent
 
-  claim takes_nothing_back(old @turns, @turns)
   claim if solver < (old self).runners.size {
     effort_in(@turns, (old self).runners[solver].solver) >= effort
   }
@@ -72,11 +110,14 @@ internal fn Plan.give(edit self, solver: Size, effort: Effort) {
   }
 }
 
-// Tries every length of turn, since a slow start can hide the best rate.
-fn Plan.best_offer(self) -> Offer? {
-  claim if result is some(offer) { offer.effort <= @unspent }
+// Tries every length of turn, since a slow start can hide the best rate. Returns none if nothing
+// that's affordable would reach another target.
+fn Plan.offers(self) -> Offers? {
+  claim if result is some(offers) {
+    offers.fastest.effort <= @unspent and offers.largest.effort <= @unspent
+  }
 
-  var best: Offer? = none
+  var fastest: Offer? = none, largest: Offer? = none
   for solver, runner in @runners {
     var gain = 0.0
     for success in runner.successes[runner.passed..] {
@@ -84,11 +125,12 @@ fn Plan.best_offer(self) -> Offer? {
       if effort > @unspent { break }
       gain += @miss_chances[success.target] / F64(runner.pending[success.target])
       offer = Offer { solver, effort, gain }
-      if offer.beats(best) { best = offer }
+      if offer.beats(fastest) { fastest = offer }
+      if exceeds(gain, largest?.gain else 0.0) { largest = offer }
     }
   }
 
-  best
+  Offers { fastest: try fastest, largest: try largest }
 }
 
 // A turn that takes no effort has an infinite rate. Between equal rates, the larger gain wins.
@@ -128,12 +170,10 @@ fn Runner.advance(edit self, effort: Effort, edit miss_chances: List<F64>) {
 
 // The claims are written in terms of these definitions.
 
+spec fn effort_of(offers: [Offer]) -> Int { offers.sum(offer => offer.effort) }
+
 // All that the turns give to a solver. If it isn't run that's -1, which is before any success.
 pub spec fn effort_in(turns: [Turn], solver: Str) -> Int {
   if not turns.any(turn => turn.solver == solver) { return -1 }
   turns.sum(turn => if turn.solver == solver { turn.effort } else { 0 })
-}
-
-pub spec fn takes_nothing_back(before: [Turn], after: [Turn]) -> Bool {
-  every solver: Text { effort_in(before, solver) <= effort_in(after, solver) }
 }

@@ -152,9 +152,7 @@ test "pairs match the model" (seed: u64) {
 // The model multiplies floats, where the package's share is exact.
 const rounding = 1e-12
 
-test "a division keeps to its budget, matches any one solver, and leaves nothing useful" (
-  seed: u64,
-) {
+test "a division keeps to its budget, matches any one solver, and is greedy or better" (seed: u64) {
   study = study_from(seed)
   targets = study.targets()
   comparison = compared(study)
@@ -165,10 +163,15 @@ test "a division keeps to its budget, matches any one solver, and leaves nothing
     expect efforts.values().sum() + division.unspent == budget
     expect (division.share - study.joint_share(targets, efforts)).abs() < rounding
 
+    plain = study.divide(targets, budget, horizon, takes_shortcuts: false)
+    expect division == plain or division.share > plain.share
+
     for solver in study.solvers {
       expect division.effort_for(solver) == efforts.get(solver)
       expect division.share >= tally_of(study, targets, solver, budget).share
 
+      // Nothing follows a shortcut, even if it would be useful.
+      if division != plain { continue }
       var more = copy efforts
       more.get_or_insert(solver, 0) += division.unspent
       expect study.joint_share(targets, more) < division.share + rounding
@@ -212,11 +215,12 @@ test "with effort to spare, each turn goes to a solver with the best rate" (seed
 }
 
 test "a division has the model's turns, however tight the budget" (seed: u64) {
-  study = study_from(seed)
-  targets = study.targets()
-  comparison = compared(study)
-  for budget in 0..=2 * horizon {
-    expect comparison.divide(budget) == study.divide(targets, budget, horizon)
+  for study in [study_from(seed), lumpy_study_from(seed)] {
+    targets = study.targets()
+    comparison = compared(study)
+    for budget in 0..=2 * horizon {
+      expect comparison.divide(budget) == study.divide(targets, budget, horizon)
+    }
   }
 }
 

@@ -73,11 +73,34 @@ test "a cheap gain isn't taken if it would crowd out the best single solver" {
   expect turns_of(division) == [("thorough", 100)] and division.share == 0.75
 }
 
-test "what the best single solver leaves is still handed out" {
+test "the cheap turns that leave room for a large one are kept" {
   runs = across("cheap", [1, 6, none, none, none]) + across("thorough", [none, none, 100, 100, 100])
   division = compare_on_best(runs).divide(102)
-  expect turns_of(division) == [("thorough", 100), ("cheap", 1)]
+  expect turns_of(division) == [("cheap", 1), ("thorough", 100)]
   expect (division.unspent, division.share) == (1, 0.8)
+}
+
+test "nothing follows a large turn that was taken out of order" {
+  runs = across("cheap", [3, 3, none, none, none, none, none, none])
+    + across("slow", [none, none, 2, none, none, none, none, none])
+    + across("thorough", [none, none, none, 9, 9, 9, 9, 9])
+
+  division = compare_on_best(runs).divide(11)
+  expect turns_of(division) == [("thorough", 9)] and division.unspent == 2
+}
+
+fn succeeding(solver: Str, problem: Str, successes: Size, runs: Size) -> List<profiles.Run> {
+  List.filled_by(runs, at => solving(solver, problem, if at < successes { 5 } else { none }))
+}
+
+test "a solver that's better alone by less than the margin for ties still gets the budget" {
+  // 1502/3003 is more than 1500/3001 + 1/3002 by one part in 13 billion.
+  runs = succeeding("a", "p", 1500, 3001)
+    + succeeding("a", "q", 1, 3002)
+    + succeeding("b", "p", 1502, 3003)
+    + succeeding("b", "q", 0, 1)
+
+  expect turns_of(compare_on_best(runs).divide(5)) == [("b", 5)]
 }
 
 test "of two best single solvers, the first name goes first" {

@@ -161,7 +161,7 @@ fn Divider.most_for(self, solver: Int) -> Int {
   min(@division.unspent, @scores[solver].size - 1 - (@efforts[solver] else 0))
 }
 
-fn Divider.give(edit self, solver: Int, effort: Effort) {
+fn Divider.after(take self, solver: Int, effort: Effort) -> Divider {
   @efforts[solver] = (@efforts[solver] else 0) + effort
   @division.unspent -= effort
   edit turns = @division.turns
@@ -170,52 +170,69 @@ fn Divider.give(edit self, solver: Int, effort: Effort) {
   }
 
   turns[turns.size - 1].effort += effort
+  self
 }
 
-// Each turn has the best rate, then the largest gain, then the first name.
-fn Divider.fill(edit self) {
-  loop {
-    before = @score()
-    var chosen = 0, effort = 1, gain = 0
-    for solver in 0..@solvers.size {
-      for extra in 0..=@most_for(solver) {
-        its_gain = @score_with(solver, extra) - before
-        if (its_gain * effort, its_gain) > (gain * extra, gain) {
-          chosen = solver
-          effort = extra
-          gain = its_gain
-        }
+// The next turn has the best rate, then the largest gain, then the first name.
+fn Divider.after_fastest_turn(self) -> Divider? {
+  before = @score()
+  var chosen = 0, effort = 1, gain = 0
+  for solver in 0..@solvers.size {
+    for extra in 0..=@most_for(solver) {
+      its_gain = @score_with(solver, extra) - before
+      if (its_gain * effort, its_gain) > (gain * extra, gain) {
+        chosen = solver
+        effort = extra
+        gain = its_gain
       }
     }
-
-    if gain == 0 { return }
-    @give(chosen, effort)
   }
+
+  if gain == 0 { none } else { @after(chosen, effort) }
+}
+
+// The next turn has the largest gain, then the first name, then the least effort.
+fn Divider.after_largest_turn(self) -> Divider {
+  var chosen = 0, effort = 0
+  for solver in 0..@solvers.size {
+    for extra in 0..=@most_for(solver) {
+      if @score_with(solver, extra) > @score_with(chosen, effort) {
+        chosen = solver
+        effort = extra
+      }
+    }
+  }
+
+  @after(chosen, effort)
 }
 
 // No run may have gone on past the horizon.
-pub fn Study.divide(self, targets: [Target], budget: Effort, horizon: Int) -> Division {
+pub fn Study.divide(
+  self,
+  targets: [Target],
+  budget: Effort,
+  horizon: Int,
+  takes_shortcuts: Bool = true,
+) -> Division {
   scores = @solvers.map(solver => List.filled_by(horizon + 1, effort => {
     targets.map(target => @score(solver, target, run => has_reached(run, target, effort)))
   }))
 
-  start = Divider {
+  var divider = Divider {
     solvers: @solvers,
     scores,
     efforts: @solvers.map(_ => none),
     division: Division { turns: [], unspent: budget, share: 0.0 },
   }
 
-  var divider = copy start
-  divider.fill()
+  var shortcuts = List<Divider>()
+  while divider.after_fastest_turn() is some(next) {
+    shortcuts.push(divider.after_largest_turn())
+    divider = next
+  }
 
-  alone = List.filled_by(@solvers.size, at => start.score_with(at, start.most_for(at)))
-  if alone.max() is some(top) and top > divider.score() and alone.find(top) is some(best) {
-    var effort = 0
-    while start.score_with(best, effort) < top { effort += 1 }
-    divider = start
-    divider.give(best, effort)
-    divider.fill()
+  for shortcut in shortcuts {
+    if takes_shortcuts and shortcut.score() > divider.score() { divider = shortcut }
   }
 
   share = F64(divider.score()) / F64(parts.pow(@solvers.size) * targets.size)
