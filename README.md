@@ -115,6 +115,7 @@ libraries, including its big integers.
 - A division's turns and its unspent effort add up to the budget, and none of them is negative.
 - Its share is the one that its turns would give if the solvers were independent, and it's never
   below the share of any one solver that's given the whole budget.
+- The greedy loop comes to an end.
 
 ## What's only tested
 These are tested by examples, and against a plain model on random studies. Those have up to three
@@ -130,4 +131,4 @@ are also tried with five solvers and twelve problems.
 
 Rounding is proved to keep the shares in order, but that it gives the nearest float is only tested.
 It may not for a share below 2^-52. Which Refusal you get, and its words, are tested by examples
-alone. Indexes and sums are checked at run time, and the greedy loop isn't proved to end.
+alone. Indexes and sums are checked at run time.

@@ -22,10 +22,11 @@ internal type Plan {
 type Runner {
   solver: Text,
   given: Effort,
-  successes: List<Success>,  // In order of effort.
-  passed: Size,              // How many of those the plan has already paid for.
-  pending: List<Int>,        // For each target, the runs that haven't reached it yet.
+  successes: List<Success>,
+  passed: Size,        // How many of those the plan has already paid for.
+  pending: List<Int>,  // For each target, the runs that haven't reached it yet.
 }
+  claim @successes.sorted((a, b) => a.effort < b.effort) and @passed <= @successes.size
 
 type Success { effort: Effort, target: Size }
 
@@ -53,6 +54,8 @@ internal fn Plan.new(profiles: [Profile], target_count: Size, budget: Effort) ->
 }
 
 internal fn Plan.fill(edit self) {
+  claim terminates
+
   chosen = @chosen_offers()
   for at, offer in chosen {
     invariant effort_of(chosen[at..]) <= @unspent
@@ -71,6 +74,7 @@ fn Plan.chosen_offers(self) -> List<Offer> {
 
   var trial = copy self, taken = List<Offer>(), gain = 0.0, shortcut: Shortcut? = none
   while trial.offers() is some(offers) {
+    decreases trial.successes_left()
     invariant effort_of(taken) + trial.unspent == @unspent
     invariant if shortcut is some(found) {
       found.kept <= taken.size and effort_of(taken[..found.kept]) + found.last.effort <= @unspent
@@ -99,6 +103,10 @@ internal fn Plan.give(edit self, solver: Size, effort: Effort) {
     effort_in(@turns, (old self).runners[solver].solver) >= effort
   }
 
+  claim if (old self).passes_a_success(solver, effort) {
+    @successes_left() < (old self).successes_left()
+  }
+
   @runners[solver].advance(effort, edit @miss_chances)
   @unspent -= effort
 
@@ -115,6 +123,10 @@ internal fn Plan.give(edit self, solver: Size, effort: Effort) {
 fn Plan.offers(self) -> Offers? {
   claim if result is some(offers) {
     offers.fastest.effort <= @unspent and offers.largest.effort <= @unspent
+  }
+
+  claim if result is some(offers) {
+    @passes_a_success(offers.fastest.solver, offers.fastest.effort)
   }
 
   var fastest: Offer? = none, largest: Offer? = none
@@ -171,6 +183,16 @@ fn Runner.advance(edit self, effort: Effort, edit miss_chances: List<F64>) {
 // The claims are written in terms of these definitions.
 
 spec fn effort_of(offers: [Offer]) -> Int { offers.sum(offer => offer.effort) }
+
+spec fn Plan.successes_left(self) -> Int {
+  @runners.sum(runner => runner.successes.size - runner.passed)
+}
+
+spec fn Plan.passes_a_success(self, solver: Int, effort: Int) -> Bool {
+  @runners.get(solver) is some(runner)
+    and runner.successes.get(runner.passed) is some(next)
+    and next.effort <= runner.given + effort
+}
 
 // All that the turns give to a solver. If it isn't run that's -1, which is before any success.
 pub spec fn effort_in(turns: [Turn], solver: Str) -> Int {
