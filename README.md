@@ -94,7 +94,8 @@ libraries, including its big integers.
   than its cutoff, and it's at the earliest such effort.
 - A problem has targets exactly when one of its runs has a valid solution. They lie between a best
   value and a baseline, each of which is a valid solution's value or one that you gave, and no valid
-  solution beats that best.
+  solution beats that best. A `baseline` that you gave is always used, and the best is never worse
+  than your `best_known`.
 - `only` keeps every solver, and the named problems' targets, outcomes and summaries, unchanged and
   with no others. It returns none just when there are no names, or one isn't a problem here.
 

@@ -80,9 +80,15 @@ fn part_way(low: F64, high: F64, gap: Gap) -> F64 {
 
 // The claims are written in terms of these definitions.
 
-// Both ends come from a valid solution or from the user, and every target lies between them.
+// Both ends come from a valid solution or from the user, and every target lies between them. The
+// user's baseline is always used, and their best is used unless it's beaten.
 pub spec fn are_sound(targets: Targets, problem: Problem, runs: [Run]) -> Bool {
-  (was_found(runs, targets.baseline) or problem.baseline == targets.baseline)
+  (if problem.baseline is some(given) {
+    targets.baseline == given
+  } else {
+    was_found(runs, targets.baseline)
+  })
+    and (problem.best_known is not some(known) or is_no_worse(problem.goal, targets.best, known))
     and (was_found(runs, targets.best)
       or problem.best_known == targets.best
       or problem.baseline == targets.best)
