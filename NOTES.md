@@ -15,6 +15,13 @@ SPEC.md is a brief, so these were decided here. The owner may want them otherwis
   start would make every target easy.
 - **What if a solver has no run on some problem?** Here the comparison is refused. Leaving the
   problem out would flatter that solver, and counting it as failed would be a guess.
+- **Should a pair say when cutoffs put its gain in doubt?** Here it doesn't, so two solvers that were
+  cut off early on different problems seem to complement each other. A Pair could carry a range.
+- **Should a value that misses a target only by rounding reach it?** Here it doesn't. With a best of
+  0, a baseline of 90 and a gap of 0.7, the target is 62.99999999999999, and a run at 63 misses it.
+  A tolerance would let it through, along with values that really are a little worse.
+- **What if `best_known` is worse than the given `baseline`?** Here it's passed over. That usually
+  means that `goal: :maximize` was left out, so the comparison could be refused instead.
 
 ## Rules that must always hold
 1. A run that never reached a target stays in the denominator.
@@ -33,14 +40,16 @@ SPEC.md is a brief, so these were decided here. The owner may want them otherwis
 - A valid value that beats `best_known` replaces it. If nothing beats a given `baseline`, every
   target is that baseline.
 - Targets that come out equal are all kept, so that each problem has as many as any other.
-- A problem with no valid solution has no targets, and counts as a miss for each gap for everyone.
+- A problem with no valid solution has no targets, even if it has a `best_known` and a `baseline`.
+  Every run on it falls short at each gap.
 - A finished or failed run with a point after its end is refused. So are no runs, no gaps, a problem
   that's listed twice, and a run on one that isn't listed.
 - In a summary, a point that's both invalid and late counts as each.
 - A finished or failed run is never undecided, however early it ended.
 - Solvers are listed in the byte order of their names.
 - In a division, a tie between rates goes to the larger gain, and then to the first solver. Rates or
-  gains tie if they're within one part in ten billion, so that rounding doesn't decide.
+  gains tie if they're within one part in ten billion, so that rounding doesn't decide. With
+  millions of successes for one solver, it still can.
 - Solvers tie when their exact shares round to the same float. Nobody leads while every share is 0.
 - Of pairs with the same gain, the one with the larger share comes first.
 - The median effort is over all runs, so there's none if fewer than half reached the target.

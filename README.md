@@ -46,7 +46,7 @@ by running `quick` for 5. demo/main.stet prints a fuller report.
 - **Targets** are `best + gap * (baseline - best)`. The best is the best valid value of any run, and
   the baseline is the median of the runs' first valid values. The gaps are 0.5, 0.1, 0.01, 0.001 and
   0.0001 unless you pass your own. Adding runs can move the targets, so to hold them still, give the
-  Problem its `best_known` and `baseline`.
+  Problem its `best_known` and `baseline`. They still move if a run beats that `best_known`.
 
 ## What comes out
 `compare(problems, runs, gaps)` returns a Comparison, or fails with a Refusal that says what's wrong.
@@ -67,7 +67,8 @@ by running `quick` for 5. demo/main.stet prints a fuller report.
 An *attempt* is one run's try at one target. A *share* is the part of the attempts that succeeded,
 with every problem weighing the same however often it was run. Past its cutoff, an attempt that fell
 short is *undecided*. It still counts against `share`, and `best_case_share` shows how much of a
-difference that could make.
+difference that could make, with the targets as they are. Only tallies and leads show such doubt.
+Pairs, divisions and `leaders_at` count an undecided attempt as a miss.
 
 A division keeps giving the next turn to the solver that adds the most share for its effort. Cheap
 turns can leave too little for a large one, so where it does better, it takes a *shortcut*: it stops
@@ -76,8 +77,10 @@ A division assumes that each solver runs once, can be paused and resumed, and is
 others. It's a heuristic, and its share is measured on the runs that it was fitted to, so expect less
 on new problems.
 
-A study of 60,000 runs and 3 million points goes through every call in under a second. `divide` takes
-time in proportion to the successes times its greedy steps, which at worst is quadratic.
+A typical study of 60,000 runs and 3 million points, with ten solvers and the default gaps, goes
+through every call in under a second. `divide` takes time in proportion to the successes times its
+greedy steps, which at worst is quadratic: 60,000 runs that each need a step of their own took 20
+seconds.
 
 ## What's proved
 The proofs cover the calls that return or are refused. They rely on the claims of Stet's own

@@ -8,7 +8,7 @@ pub data Lead {
   leaders: List<Text>,  // Several if they're tied, and none until somebody has reached a target.
 
   // The first budget in this stretch at which there might have been other leaders, had no run been
-  // cut off.
+  // cut off and the targets stayed the same.
   in_doubt_from: Effort?,
 }
 
