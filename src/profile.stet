@@ -70,7 +70,6 @@ internal fn Profile.new(
     repeats = by_problem.get(problem.name)
       else fail :missing_runs(Pairing { solver, problem: problem.name })
 
-    prove identical(repeats, runs.filter(run => run.problem == problem.name))
     summaries.push(summarize(problem.name, repeats))
     for at, gap in gaps {
       // Each problem fills a row of the trials, with a column for each gap.

@@ -164,6 +164,8 @@ pub proof fn falling_short_costs_its_part(all: [Trials], at: Int, budget: Int) {
   part_is_exact(all[at], unit, budget, :recorded)
   (score, part) =
     (score_of(all, unit, budget, :recorded), part_of(all[at], unit, budget, :recorded))
+
+  // Each of the other targets adds at most one unit.
   prove score <= unit * (all.size - 1) + part
   rounding_keeps_order(score, unit * all.size, runs * all.size - short, runs * all.size)
 }
