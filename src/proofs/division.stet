@@ -16,6 +16,9 @@ proof fn one_chance_is_a_fraction(profile: Profile, turns: [Turn], target: Int) 
   spec unit = product_of_runs(profile.trials)
 
   claim is_fraction(one_misses(profile, turns, target, unit), unit)
+
+  // Every count of runs divides the unit, so no part of it is rounded.
+  product_is_a_unit(profile.trials)
 }
 
 proof fn fractions_multiply(a: Int, b: Int, c: Int, d: Int) {
