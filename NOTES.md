@@ -2,19 +2,6 @@
 
 ## Open questions
 SPEC.md is a brief, so these were decided here. The owner may want them otherwise.
-- **Does "never falls as the budget grows" cover a division too?** Here it does. The price is that a
-  division that ends with a shortcut (see README.md) can leave effort that would reach another
-  target. Handing that out would gain a little at a few budgets, but then a larger budget would
-  sometimes get a worse division than a smaller one.
-- **Does a run that crashed keep what it found first?** Here it does. A user who doesn't trust
-  those solutions can mark them invalid.
-- **Does a solution found after the cutoff count?** Here it neither reaches nor sets a target, since
-  the other runs weren't given that time. One found exactly at the cutoff does both.
-- **How are targets derived?** Here they lie between the best valid value and a baseline, which is
-  the median of the runs' first valid values. The worst first value was passed over, since one wild
-  start would make every target easy.
-- **What if a solver has no run on some problem?** Here the comparison is refused. Leaving the
-  problem out would flatter that solver, and counting it as failed would be a guess.
 - **Should a pair say when cutoffs put its gain in doubt?** Here it doesn't, so two solvers that were
   cut off early on different problems seem to complement each other. A Pair could carry a range.
 - **Should a value that misses a target only by rounding reach it?** Here it doesn't. With a best of
@@ -29,14 +16,20 @@ SPEC.md is a brief, so these were decided here. The owner may want them otherwis
    counts as a success.
 3. An invalid solution never sets a target, and never reaches one.
 4. The count of targets reached never falls as the budget grows. Nor does a division's share, beyond
-   the margin for ties below.
+   the margin for ties below. That's worth the effort that a shortcut leaves unspent.
 5. A solver is called the leader only where nobody is ahead of it, and a tie is shown as a tie.
 6. A division of effort never spends more than the budget.
 7. A division of effort never does worse than giving the whole budget to one solver.
 
 ## Other rules
-- Of two middle first values, the baseline is the worse. Of a run's points at its first effort, the
-  best is its first value.
+- A run that crashed keeps what it found first. A user who doesn't trust those solutions can mark
+  them invalid.
+- A solution found after the cutoff neither reaches nor sets a target, since the other runs weren't
+  given that time. One found exactly at the cutoff does both.
+- The baseline is the median of the runs' first valid values, and of two middle ones it's the worse.
+  Of a run's points at its first effort, the best is its first value.
+- A solver with no run on some problem is refused. Leaving the problem out would flatter that solver,
+  and counting it as failed would be a guess.
 - A valid value that beats `best_known` replaces it. If nothing beats a given `baseline`, every
   target is that baseline.
 - Targets that come out equal are all kept, so that each problem has as many as any other.
