@@ -1,5 +1,6 @@
 // A slow, plain version of the package, written from its description. It calls none of its code.
 
+import big { Integer }
 import profiles { Division, Effort, Gap, Goal, Point, Problem, Run, Summary, Targets, Turn }
 
 pub data Study {
@@ -50,8 +51,23 @@ pub fn Study.targets_of(self, problem: Problem) -> Targets? {
   baseline = problem.baseline else best_first(problem.goal, starts)[starts.size / 2]
   ends = runs.filter_map(run => incumbent(run, problem.goal, run.spent))
   best = best_first(problem.goal, ends + [baseline, problem.best_known else baseline])[0]
-  values = @gaps().map(gap => if gap == 1.0 { baseline } else { best + gap * (baseline - best) })
-  Targets { best, baseline, values }
+  Targets { best, baseline, values: @gaps().map(gap => by_hand(best, baseline, gap)) }
+}
+
+// Writes the three numbers out to the same number of places, does the sum in whole numbers, and
+// reads the answer back as a float.
+pub fn by_hand(best: F64, baseline: F64, gap: Gap) -> F64 {
+  places = max(places_in(best), max(places_in(baseline), places_in(gap)))
+  (start, end) = (digits_of(best, places), digits_of(baseline, places))
+  digits = start.mul(digits_of(1.0, places)).add(digits_of(gap, places).mul(end.sub(start)))
+  "{digits}e-{2 * places}".to_float() else panic("a target is finite")
+}
+
+fn places_in(value: F64) -> Size { value.without_exponent().cut('.').1?.size else 0 }
+
+fn digits_of(value: F64, places: Size) -> Integer {
+  digits = value.without_exponent().replace(".", "") + "0".repeat(places - places_in(value))
+  Integer.parse_decimal(digits) else panic("an end is finite")
 }
 
 pub fn Study.targets(self) -> List<Target> {

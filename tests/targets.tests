@@ -1,5 +1,7 @@
-import profiles { Finite, Gap, Problem, compare }
+import profiles { Finite, Gap, Goal, Problem, compare }
+import random { Rng }
 import ./helpers { run_of }
+import ./model { by_hand }
 
 fn targets_between(best_known: Finite, baseline: Finite, gaps: [Gap]) -> List<F64>? {
   problem = Problem { name: "p", best_known, baseline }
@@ -30,4 +32,54 @@ test "the ends and the gap are taken as their shortest decimals" {
   expect targets_between(-1e308, 1e308, [0.0, 0.5, 0.75, 1.0]) == [-1e308, 0.0, 5e307, 1e308]
   expect targets_between(0.1, 0.7, [0.5]) == [0.4]
   expect targets_between(0.0, 90.0, [0.3333333333333333]) == [29.999999999999996]
+}
+
+// These are few enough digits that a float prints them back.
+type Digits = Int where -1_000_000_000 <= it <= 1_000_000_000
+type Power = Int where -290 <= it <= 290
+type TenThousandths = Int where 0 <= it <= 10_000
+
+test "a value that's worked out by hand reaches its target, and the next worse float misses" (
+  best: Digits,
+  baseline: Digits,
+  power: Power,
+  gap: TenThousandths,
+) {
+  goal: Goal = if best <= baseline { :minimize } else { :maximize }
+  (end, start) = (F64.from_decimal(best, power), F64.from_decimal(baseline, power))
+  target = F64.from_decimal(10_000 * best + gap * (baseline - best), power - 4)
+  worse = target.nextafter(if goal is :minimize { F64.infinity() } else { -F64.infinity() })
+
+  // The first three runs make the derived ends the same as the given ones.
+  runs = List.filled(3, run_of("a", "p", [(1, start), (2, end)]))
+    + [run_of("a", "p", [(5, target)]), run_of("a", "p", [(5, worse)])]
+
+  derived = Problem { name: "p", goal }
+  for problem in [derived, Problem { ..derived, best_known: end, baseline: start }] {
+    trials = compare([problem], runs, [F64.from_decimal(gap, -4)]).profiles[0].trials[0]
+    expect trials.outcomes[3..] == [:reached(5), :missed(100)]
+  }
+}
+
+// Some have every digit in use, some are tiny or huge, and some are whole numbers whose halfway
+// points tie.
+fn any_end(edit rng: Rng) -> Finite {
+  size = match rng.below(5) {
+    0 => rng.float()
+    1 => F64.from_bits(u64(rng.below(100)))
+    2 => F64.from_bits(F64.max_value().bits() - u64(rng.below(100)))
+    3 => F64((1 << 53) + rng.below(100))
+    else => F64.from_bits(u64(rng.below(Int(F64.infinity().bits()))))
+  }
+
+  if rng.below(2) == 0 { size } else { -size }
+}
+
+test "targets match the model, whatever the sizes of their ends and gaps" (seed: u64) {
+  var rng = random.new(seed)
+  (best, baseline) = (any_end(edit rng), any_end(edit rng))
+  gaps: List<Gap> = [0.0, 5e-324, 0.5, 1.0, rng.float(), rng.float().ldexp(-rng.below(1074))]
+  problem = Problem { name: "p", goal: if best <= baseline { :minimize } else { :maximize } }
+  comparison = compare([problem], [run_of("a", "p", [(1, baseline), (2, best)])], gaps)
+  expect comparison.targets.get("p")?.values == gaps.map(gap => by_hand(best, baseline, gap))
 }
