@@ -4,9 +4,6 @@
 SPEC.md is a brief, so these were decided here. The owner may want them otherwise.
 - **Should a pair say when cutoffs put its gain in doubt?** Here it doesn't, so two solvers that were
   cut off early on different problems seem to complement each other. A Pair could carry a range.
-- **Should a value that misses a target only by rounding reach it?** Here it doesn't. With a best of
-  0, a baseline of 90 and a gap of 0.7, the target is 62.99999999999999, and a run at 63 misses it.
-  A tolerance would let it through, along with values that really are a little worse.
 - **What if `best_known` is worse than the given `baseline`?** Here it's passed over. That usually
   means that `goal: :maximize` was left out, so the comparison could be refused instead.
 
@@ -20,6 +17,7 @@ SPEC.md is a brief, so these were decided here. The owner may want them otherwis
 5. A solver is called the leader only where nobody is ahead of it, and a tie is shown as a tie.
 6. A division of effort never spends more than the budget.
 7. A division of effort never does worse than giving the whole budget to one solver.
+8. A valid value that equals the target worked out by hand reaches it.
 
 ## Other rules
 - A run that crashed keeps what it found first. A user who doesn't trust those solutions can mark

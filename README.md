@@ -47,6 +47,11 @@ by running `quick` for 5. demo/main.stet prints a fuller report.
   the baseline is the median of the runs' first valid values. The gaps are 0.5, 0.1, 0.01, 0.001 and
   0.0001 unless you pass your own. Adding runs can move the targets, so to hold them still, give the
   Problem its `best_known` and `baseline`. They still move if a run beats that `best_known`.
+- **A target is the number that you'd work out by hand.** The best, the baseline and the gap are each
+  taken as the shortest decimal that reads back as that float. The exact answer is rounded once, to
+  the nearest float, with a tie going to the even one. There's no tolerance, so a value just worse
+  than the target misses. The limit is that a third is taken as 0.3333333333333333, so a third of the
+  way from 0 to 90 is 29.999999999999996.
 
 ## What comes out
 `compare(problems, runs, gaps)` returns a Comparison, or fails with a Refusal that says what's wrong.
@@ -95,10 +100,10 @@ libraries, including its big integers.
   summaries count those runs and their points exactly.
 - An outcome is a success exactly when the run had a valid solution that was good enough, no later
   than its cutoff, and it's at the earliest such effort.
-- A problem has targets exactly when one of its runs has a valid solution. They lie between a best
+- A problem has targets exactly when one of its runs has a valid solution. They come with a best
   value and a baseline, each of which is a valid solution's value or one that you gave, and no valid
   solution beats that best. A `baseline` that you gave is always used, and the best is never worse
-  than your `best_known`.
+  than your `best_known`. That the targets lie between those two is checked on every call.
 - `only` keeps every solver, and the named problems' targets, outcomes and summaries, unchanged and
   with no others. It returns none just when there are no names, or one isn't a problem here.
 
@@ -126,6 +131,7 @@ These are tested by examples, and against a plain model on random studies. Those
 solvers and three problems, with the default gaps or others, and with targets that round. Divisions
 are also tried with five solvers and twelve problems.
 - just where the baseline and the targets fall, and that removing invalid solutions never moves them
+- that a target is the number worked out by hand, which is also tried on floats of every size
 - the median and expected efforts
 - where a lead comes into doubt, and that a curve has no needless step
 - the pairs' shares and gains, and their order by gain

@@ -1,5 +1,6 @@
 // Derives a problem's quality targets from the valid solutions that its runs found.
 
+import ./decimals { Numeral }
 import ./runs { Goal, Run, counts, is_no_worse }
 
 pub type Finite = F64 where it.is_finite()
@@ -66,16 +67,16 @@ fn first_value(goal: Goal, run: Run) -> F64? {
   solutions.min_by(point => (point.effort, goal.cost(point.value)))?.value
 }
 
+// Works in decimal and rounds once, so that the target is the number that a user gets by hand.
 fn part_way(low: F64, high: F64, gap: Gap) -> F64 {
-  claim if low.is_finite() and high.is_finite() and low <= high { low <= result <= high }
+  claim low <= result <= high
 
-  // Rounding could leave the sum below just short of `high`.
-  if gap == 1.0 { return high }
+  start = Numeral(low)
+  exact = start.add(Numeral(gap).mul(Numeral(high).sub(start)))
 
-  // The whole distance could overflow, but half of it can't.
-  half = gap * (high / 2.0 - low / 2.0)
-  value = if (half + half).is_finite() { low + (half + half) } else { low + half + half }
-  if value < high { value } else { high }
+  // Each end's decimal rounds back to that end, but std has no claim that says so.
+  if exact.to_float() is some(value) and low <= value <= high { return value }
+  panic("a target lies between its ends")
 }
 
 // The claims are written in terms of these definitions.

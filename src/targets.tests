@@ -71,3 +71,13 @@ test "a target of zero has no minus sign" {
   targets = try derive(highest, [run_of([-5.0, 5.0])], [0.5])
   expect targets.values[0].bits() == 0
 }
+
+test "nor has one that's too close to zero for a float" {
+  expect part_way(-5e-324, each(0.0, -0.0), each(0.9, 1.0)).bits() == 0
+}
+
+test "a target that's halfway between two floats goes to the even one" {
+  start = F64(1 << 53)
+  expect part_way(start, start + 4.0, 0.25) == start
+  expect part_way(start, start + 4.0, 0.75) == start + 4.0
+}
