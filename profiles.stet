@@ -44,6 +44,7 @@ pub fn compare(problems: [Problem], runs: [Run], gaps: [Gap] = default_gaps) -> 
   claim succeeds == refusals.can_be_compared(problems, runs, gaps)
   claim if succeeds { result.has_sound_targets(problems, runs) }
   claim if succeeds { result.records_every_run(problems, runs, gaps) }
+  claim if succeeds { result.never_rewards_going_backward(problems) }
 
   comparison.compare(problems, runs, gaps)
 }

@@ -6,7 +6,7 @@ import ./fractions { is_fraction, rounded, rounding_keeps_order }
 import ./greedy { Plan, Turn, effort_in }
 import ./profile { Profile, Tally, start_of }
 import ./refusals { Refusal, can_be_compared, check_input, cover, have_own_names }
-import ./runs { Effort, Run, counts }
+import ./runs { Effort, Run, counts, is_no_worse }
 import ./scores { Scale, Score }
 import ./shares {
   is_unit_for, part_is_exact, part_of, product_is_a_unit, product_of_runs, score_of,
@@ -28,6 +28,7 @@ pub fn compare(problems: [Problem], runs: [Run], gaps: [Gap]) -> Comparison fail
   claim succeeds == can_be_compared(problems, runs, gaps)
   claim if succeeds { result.has_sound_targets(problems, runs) }
   claim if succeeds { result.records_every_run(problems, runs, gaps) }
+  claim if succeeds { result.never_rewards_going_backward(problems) }
 
   check_input(problems, runs, gaps)
   targets = derive_all(problems, runs, gaps)
@@ -152,6 +153,24 @@ pub spec fn Comparison.records_every_run(
   (every run in runs { problems.any(problem => problem.name == run.problem) })
     and (every run in runs { @profiles.any(profile => profile.solver == run.solver) })
     and every profile in @profiles { is_from_its_runs(profile, problems, runs, @targets, gaps) }
+}
+
+// Whichever goal was given, no value reaches a target from the side of the user's baseline that's
+// away from their best known value.
+pub spec fn Comparison.never_rewards_going_backward(self, problems: [Problem]) -> Bool {
+  every problem in problems {
+    if @targets.get(problem.name) is some(derived)
+        and problem.best_known is some(known)
+        and problem.baseline is some(baseline) {
+      every target in derived.values {
+        every value: F64 {
+          if value < baseline < known or known < baseline < value {
+            not is_no_worse(problem.goal, value, target)
+          }
+        }
+      }
+    }
+  }
 }
 
 pub spec fn Comparison.has_problem(self, name: Str) -> Bool {

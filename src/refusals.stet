@@ -1,6 +1,6 @@
 // The inputs that can't be compared fairly.
 
-import ./runs { Run }
+import ./runs { Run, is_no_worse }
 import ./targets { Gap, Problem }
 
 // A run is named by its position in the list, counting from 0.
@@ -62,8 +62,16 @@ internal fn check_input(problems: [Problem], runs: [Run], gaps: [Gap]) fails Ref
 // The claims are written in terms of these definitions.
 
 pub spec fn can_be_compared(problems: [Problem], runs: [Run], gaps: [Gap]) -> Bool {
-  is_well_formed(problems, runs, gaps) and every run in runs {
+  is_well_formed(problems, runs, gaps) and fit_their_goals(problems) and every run in runs {
     cover(runs.filter(other => other.solver == run.solver), problems)
+  }
+}
+
+pub spec fn fit_their_goals(problems: [Problem]) -> Bool {
+  every problem in problems {
+    if problem.best_known is some(known) and problem.baseline is some(baseline) {
+      is_no_worse(problem.goal, known, baseline)
+    }
   }
 }
 
