@@ -4,8 +4,6 @@
 SPEC.md is a brief, so these were decided here. The owner may want them otherwise.
 - **Should a pair say when cutoffs put its gain in doubt?** Here it doesn't, so two solvers that were
   cut off early on different problems seem to complement each other. A Pair could carry a range.
-- **What if `best_known` is worse than the given `baseline`?** Here it's passed over. That usually
-  means that `goal: :maximize` was left out, so the comparison could be refused instead.
 
 ## Rules that must always hold
 1. A run that never reached a target stays in the denominator.
@@ -18,6 +16,7 @@ SPEC.md is a brief, so these were decided here. The owner may want them otherwis
 6. A division of effort never spends more than the budget.
 7. A division of effort never does worse than giving the whole budget to one solver.
 8. A valid value that equals the target worked out by hand reaches it.
+9. A problem whose given ends contradict its goal is never compared.
 
 ## Other rules
 - A run that crashed keeps what it found first. A user who doesn't trust those solutions can mark
@@ -35,6 +34,8 @@ SPEC.md is a brief, so these were decided here. The owner may want them otherwis
   Every run on it falls short at each gap.
 - A finished or failed run with a point after its end is refused. So are no runs, no gaps, a problem
   that's listed twice, and a run on one that isn't listed.
+- A `best_known` that's worse than the given `baseline` is refused whatever the runs found, but only
+  if nothing else is. The first such problem is named. Equal ends are accepted, and so is one alone.
 - In a summary, a point that's both invalid and late counts as each.
 - A finished or failed run is never undecided, however early it ended.
 - Solvers are listed in the byte order of their names.

@@ -39,6 +39,9 @@ by running `quick` for 5. demo/main.stet prints a fuller report.
 ## What goes in
 - **Effort** is a whole number from 0, in any one unit, such as evaluations or milliseconds. Check a
   number from outside with `Effort.of(n)`, and likewise `Gap.of` and `Finite.of`.
+- **A problem** minimizes unless it has `goal: :maximize`. If you give it a `best_known` that's worse
+  than its `baseline` by that goal, the comparison is refused. Without both of those, a forgotten
+  goal goes unnoticed.
 - **A run** ends as `:finished`, `:cut_off` or `:failed`. Its history may be empty or unsorted. Every
   solver needs at least one run on every problem, so record a crash at startup as a failed run.
 - **A point** doesn't count if it has `is_valid: false`, if its value is infinite or NaN, or if it
@@ -93,8 +96,10 @@ libraries, including its big integers.
 
 **What `compare` records**
 - It refuses just these: no runs, no gaps, a problem that's listed twice, a run on one that isn't
-  listed, a finished or failed run with a point after its end, and a solver with no run on some
-  problem. It accepts everything else.
+  listed, a finished or failed run with a point after its end, a solver with no run on some problem,
+  and a problem whose `best_known` is worse than its `baseline`. It accepts everything else.
+- If you give both ends, no value reaches a target from the side of the `baseline` that's away from
+  the `best_known`.
 - It lists each solver once, in byte order. It records one outcome for every run at every target of
   its problem, whether or not the run reached it, under that target's own problem and gap. The
   summaries count those runs and their points exactly.

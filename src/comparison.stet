@@ -5,7 +5,7 @@ part complements, division, leads, proofs/comparison, proofs/division, proofs/le
 import ./fractions { is_fraction, rounded, rounding_keeps_order }
 import ./greedy { Plan, Turn, effort_in }
 import ./profile { Profile, Tally, start_of }
-import ./refusals { Refusal, can_be_compared, check_input, cover, have_own_names }
+import ./refusals { Refusal, can_be_compared, check_goals, check_input, cover, have_own_names }
 import ./runs { Effort, Run, counts, is_no_worse }
 import ./scores { Scale, Score }
 import ./shares {
@@ -38,6 +38,8 @@ pub fn compare(problems: [Problem], runs: [Run], gaps: [Gap]) -> Comparison fail
     lists_follow_the_problems(profile, profiles[0], runs, problems, targets, gaps)
   }
 
+  // This comes last, so that every other refusal goes first, including one for missing runs.
+  check_goals(problems)
   Comparison { targets, profiles }
 }
 

@@ -11,6 +11,7 @@ pub type Refusal =
   | unknown_problem(Size)
   | point_after_end(Size)
   | missing_runs(Pairing)
+  | backward_ends(Text)
 
 pub data Pairing { solver: Text, problem: Text }
 
@@ -23,6 +24,8 @@ Refusal is Shown {
       :unknown_problem(at) => "run {at} is on a problem that isn't listed"
       :point_after_end(at) => "run {at} has a point after the effort at which it finished or failed"
       :missing_runs(pairing) => "{pairing.solver} has no run on {pairing.problem}"
+      :backward_ends(name) =>
+        "the best known value of {name} is worse than its baseline, so check its goal"
     }
   }
 }
@@ -56,6 +59,18 @@ internal fn check_input(problems: [Problem], runs: [Run], gaps: [Gap]) fails Ref
     if run.ending is not :cut_off and run.history.any(point => point.effort > run.spent) {
       fail :point_after_end(at)
     }
+  }
+}
+
+// A best known value that's worse than the baseline usually means that the goal is wrong, and then
+// the worst solver would lead.
+internal fn check_goals(problems: [Problem]) fails Refusal {
+  claim succeeds == fit_their_goals(problems)
+
+  for problem in problems {
+    known = problem.best_known else continue
+    baseline = problem.baseline else continue
+    if problem.goal.cost(known) > problem.goal.cost(baseline) { fail :backward_ends(problem.name) }
   }
 }
 

@@ -87,12 +87,21 @@ fn random_values(edit rng: Rng) -> List<Finite> {
 fn one_of(edit rng: Rng, values: [Finite]) -> Finite { values[rng.below(values.size)] }
 
 fn random_problem(edit rng: Rng, name: Str, values: [Finite]) -> Problem {
-  Problem {
+  var problem = Problem {
     name,
     goal: Goal.all[rng.below(2)],
     best_known: if rng.below(5) == 0 { one_of(edit rng, values) } else { none },
     baseline: if rng.below(5) == 0 { one_of(edit rng, values) } else { none },
   }
+
+  // Ends that contradict the goal would be refused.
+  if problem.best_known is some(known)
+      and problem.baseline is some(baseline)
+      and known != baseline {
+    problem.goal = if known < baseline { :minimize } else { :maximize }
+  }
+
+  problem
 }
 
 fn random_run(edit rng: Rng, solver: Str, problem: Str, values: [Finite]) -> Run {
