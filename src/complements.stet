@@ -7,6 +7,9 @@ pub data Pair {
   second: Text,
   share: F64,  // The share from using, for each target, whichever of the two reaches it more often.
   gain: F64,   // How far that's above the better one's own share.
+
+  // The least that the gain could be, however the two solvers' undecided attempts had ended.
+  sure_gain: F64,
 }
 
 // Returns every pair of solvers, from the largest gain at this budget to the smallest.
@@ -22,11 +25,13 @@ pub fn Comparison.complements(self, budget: Effort) -> List<Pair> {
   for first in 0..@profiles.size {
     for second in first + 1..@profiles.size {
       together = total_of_better(on_targets[first], on_targets[second])
+      gain = scale.share(together.sub(scores.larger(alone[first], alone[second])))
       pairs.push(Pair {
         first: @profiles[first].solver,
         second: @profiles[second].solver,
         share: scale.share(together),
-        gain: scale.share(together.sub(scores.larger(alone[first], alone[second]))),
+        gain,
+        sure_gain: gain,
       })
     }
   }

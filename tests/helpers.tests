@@ -28,6 +28,24 @@ pub fn compare_on_best(runs: [Run]) -> profiles.Comparison {
   profiles.compare(names.map(name => Problem { name }), runs, [0.0])
 }
 
+// A run that never gets below 10.
+pub fn falling_short(
+  solver: Str,
+  problem: Str,
+  ending: Ending = :finished,
+  spent: Effort = 10,
+) -> Run {
+  run_of(solver, problem, [(0, 10.0)], ending, spent)
+}
+
+// Compares runs on the problems that they name, each of which goes from 10 to its one target of 0.
+pub fn compare_on_zero(runs: [Run]) -> profiles.Comparison {
+  names = Set.of(runs.map(run => run.problem)).keys()
+  profiles.compare(names.map(name => Problem { name, best_known: 0.0, baseline: 10.0 }), runs, [
+    0.0,
+  ])
+}
+
 // One run on each of the problems p0, p1 and so on.
 pub fn across(solver: Str, efforts: [Effort?]) -> List<Run> {
   List.filled_by(efforts.size, at => solving(solver, "p{at}", efforts[at]))
