@@ -12,7 +12,7 @@ import ./shares {
   is_unit_for, part_is_exact, part_of, product_is_a_unit, product_of_runs, score_of,
 }
 import ./targets { Gap, Problem, Targets, are_sound, derive }
-import ./trials { Trials, is_success_by }
+import ./trials { Trials, View, is_success_by }
 
 pub type Comparison {
   // By the problem's name. A problem has none if nobody found a valid solution to it.

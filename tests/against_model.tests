@@ -144,7 +144,7 @@ test "pairs match the model" (seed: u64) {
         second,
         share: study.share_of(together),
         gain: study.share_of(together - alone),
-        sure_gain: study.share_of(together - alone),
+        sure_gain: study.least_gain(targets, first, second, budget),
       })
     }
   }

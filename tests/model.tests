@@ -130,6 +130,33 @@ pub fn Study.share_of(self, score: Int) -> F64 {
   F64(score) / F64(parts * @problems.size * @gaps().size)
 }
 
+// Every score that a solver could have on a target, as its undecided runs succeed or miss.
+fn Study.possible_scores(self, solver: Str, target: Target, budget: Int) -> List<Int> {
+  runs = @runs_at(solver, target)
+  reached = runs.count(run => has_reached(run, target, budget))
+  undecided = runs.count(run => is_undecided(run, target, budget))
+  List.filled_by(undecided + 1, lucky => (reached + lucky) * parts / runs.size)
+}
+
+// Tries every way that the two solvers' undecided attempts could have ended.
+pub fn Study.least_gain(self, targets: [Target], first: Str, second: Str, budget: Int) -> F64 {
+  // For each way so far, how far the pair is above its first solver, and above its second.
+  var ways = Set.of([(0, 0)])
+  for target in targets {
+    var next = Set<(Int, Int)>()
+    for ours in @possible_scores(first, target, budget) {
+      for theirs in @possible_scores(second, target, budget) {
+        better = max(ours, theirs)
+        for way in ways { next.add((way.0 + better - ours, way.1 + better - theirs)) }
+      }
+    }
+
+    ways = next
+  }
+
+  @share_of(ways.map(way => min(way.0, way.1)).min() else panic("there's always a way"))
+}
+
 // The expected share when each solver that has an effort runs once, for that long.
 pub fn Study.joint_share(self, targets: [Target], efforts: Map<Text, Int>) -> F64 {
   chances = targets.map(target => {
