@@ -1,9 +1,7 @@
 # Notes
 
 ## Open questions
-SPEC.md is a brief, so these were decided here. The owner may want them otherwise.
-- **Should a pair say when cutoffs put its gain in doubt?** Here it doesn't, so two solvers that were
-  cut off early on different problems seem to complement each other. A Pair could carry a range.
+None.
 
 ## Rules that must always hold
 1. A run that never reached a target stays in the denominator.
@@ -17,6 +15,7 @@ SPEC.md is a brief, so these were decided here. The owner may want them otherwis
 7. A division of effort never does worse than giving the whole budget to one solver.
 8. A valid value that equals the target worked out by hand reaches it.
 9. A problem whose given ends contradict its goal is never compared.
+10. However the undecided attempts might have ended, a pair's gain is never below its `sure_gain`.
 
 ## Other rules
 - A run that crashed keeps what it found first. A user who doesn't trust those solutions can mark
@@ -43,7 +42,7 @@ SPEC.md is a brief, so these were decided here. The owner may want them otherwis
   gains tie if they're within one part in ten billion, so that rounding doesn't decide. With
   millions of successes for one solver, it still can.
 - Solvers tie when their exact shares round to the same float. Nobody leads while every share is 0.
-- Of pairs with the same gain, the one with the larger share comes first.
+- Of pairs with the same gain, the one with the larger share comes first, whatever their sure gains.
 - The median effort is over all runs, so there's none if fewer than half reached the target.
 - A division never takes a solver past its last recorded success. A turn of 0 effort means that the
   solver's starting point already reaches a target.

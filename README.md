@@ -64,7 +64,7 @@ by running `quick` for 5. demo/main.stet prints a fuller report.
 | `comparison.targets` | Each problem's targets, by its name |
 | `comparison.profiles`, `profile(solver)` | Each solver's Profile |
 | `comparison.leads()`, `leaders_at(budget)` | The budgets where the leaders change, and where cutoffs put a lead in doubt |
-| `comparison.complements(budget)` | Pairs of solvers, by how much choosing between them for each target gains over the better one |
+| `comparison.complements(budget)` | Pairs of solvers, by how much choosing between them for each target gains over the better one, and how much of that is sure despite cutoffs |
 | `comparison.divide(budget)` | Turns of effort, what's left unspent, and the expected share of the targets |
 | `comparison.only(problems)` | The same comparison, on some of its problems |
 | `profile.tally(budget)` | The attempts, how many were reached or are undecided, and the share |
@@ -75,8 +75,13 @@ by running `quick` for 5. demo/main.stet prints a fuller report.
 An *attempt* is one run's try at one target. A *share* is the part of the attempts that succeeded,
 with every problem weighing the same however often it was run. Past its cutoff, an attempt that fell
 short is *undecided*. It still counts against `share`, and `best_case_share` shows how much of a
-difference that could make, with the targets as they are. Only tallies and leads show such doubt.
-Pairs, divisions and `leaders_at` count an undecided attempt as a miss.
+difference that could make, with the targets as they are. Divisions, `leaders_at` and a pair's `share`
+and `gain` count an undecided attempt as a miss.
+
+So two solvers that were cut off early on different problems can have a large gain, though they might
+have done just the same had they run on. A pair's `sure_gain` is the least that its gain could be,
+however their undecided attempts had ended, with the targets as they are. If neither has any, it
+equals the gain. Pairs are ordered by their gain, so look at both.
 
 A division keeps giving the next turn to the solver that adds the most share for its effort. Cheap
 turns can leave too little for a large one, so where it does better, it takes a *shortcut*: it stops
@@ -125,6 +130,10 @@ libraries, including its big integers.
 - `leaders_at` names exactly the solvers whose share is above 0 and unbeaten.
 - `leads` names the same ones at every budget, and starts a new lead just where they change.
 
+**Pairs**
+- However a pair's undecided attempts might have ended, the gain that they'd give is never below its
+  `sure_gain`, and one of those ways gives just that. It's worked out exactly, and only then rounded.
+
 **Divisions**
 - A division's turns and its unspent effort add up to the budget, and none of them is negative.
 - Its share is the one that its turns would give if the solvers were independent, and it's never
@@ -139,7 +148,7 @@ are also tried with five solvers and twelve problems.
 - that a target is the number worked out by hand, which is also tried on floats of every size
 - the median and expected efforts
 - where a lead comes into doubt, and that a curve has no needless step
-- the pairs' shares and gains, and their order by gain
+- that every pair is listed once, the pairs' `share` and `gain`, and their order by gain
 - that a division's turns are the greedy ones, at budgets from 0 up, with ties broken as NOTES.md
   says, and that what it leaves unspent would reach nothing more, unless it took a shortcut
 - that a division's share never falls as the budget grows

@@ -1,6 +1,12 @@
 // Every solver's results, against the same targets.
 
-part complements, division, leads, proofs/comparison, proofs/division, proofs/leads
+part complements
+part division
+part leads
+part proofs/comparison
+part proofs/complements
+part proofs/division
+part proofs/leads
 
 import ./fractions { is_fraction, rounded, rounding_keeps_order }
 import ./greedy { Plan, Turn, effort_in }

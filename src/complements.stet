@@ -21,20 +21,42 @@ pub fn Comparison.complements(self, budget: Effort) -> List<Pair> {
 
   scale = Scale(@profiles.flat_map(profile => profile.run_counts()), @target_count())
   on_targets = @profiles.map(profile => profile.scores_at(budget, scale))
+  best_cases = @profiles.map(profile => profile.best_case_scores_at(budget, scale))
   alone = on_targets.map(its_scores => scores.total(its_scores))
+
+  spec unit = scale.target.value()
+  prove every profile in @profiles { is_unit_for(profile.trials, unit) }
+  prove every at, profile in @profiles {
+    identical(values_of(on_targets[at]), bounds_of(profile.trials, unit, budget).least)
+      and identical(values_of(best_cases[at]), bounds_of(profile.trials, unit, budget).most)
+  }
 
   var pairs = List<Pair>()
   for first in 0..@profiles.size {
+    invariant every done in pairs { @has_true_sure_gain(done, budget) }
+
     for second in first + 1..@profiles.size {
+      invariant every done in pairs { @has_true_sure_gain(done, budget) }
+
       together = total_of_better(on_targets[first], on_targets[second])
-      gain = scale.share(together.sub(scores.larger(alone[first], alone[second])))
-      pairs.push(Pair {
+
+      // A gain is the lesser of what each solver adds to the other. One adds least when its own
+      // undecided attempts all miss, and the other's all succeed.
+      sure = scores.smaller(
+        total_excess(on_targets[first], best_cases[second]),
+        total_excess(on_targets[second], best_cases[first]),
+      )
+
+      pair = Pair {
         first: @profiles[first].solver,
         second: @profiles[second].solver,
         share: scale.share(together),
-        gain,
-        sure_gain: gain,
-      })
+        gain: scale.share(together.sub(scores.larger(alone[first], alone[second]))),
+        sure_gain: scale.share(sure),
+      }
+
+      proof the_sure_gain_is_true(self, pair, first, second, unit, budget, sure.value())
+      pairs.push(pair)
     }
   }
 
@@ -50,6 +72,22 @@ fn total_of_better(first: [Score], second: [Score]) -> Score {
   sum
 }
 
+// How far the first is above the second, on the targets where it's ahead.
+fn total_excess(first: [Score], second: [Score]) -> Score {
+  require first.size == second.size
+
+  claim result.value() == excess_of(values_of(first), values_of(second), first.size)
+
+  var sum = scores.zero()
+  for at, score in first {
+    invariant sum.value() == excess_of(values_of(first), values_of(second), at)
+
+    if score.compare(second[at]) > 0 { sum = sum.add(score.sub(second[at])) }
+  }
+
+  sum
+}
+
 // The claims are written in terms of these definitions.
 
 pub spec fn Comparison.has_true_sure_gain(self, pair: Pair, budget: Int) -> Bool {
@@ -57,51 +95,59 @@ pub spec fn Comparison.has_true_sure_gain(self, pair: Pair, budget: Int) -> Bool
 
   any first in @profiles {
     any second in @profiles {
-      pair.first == first.solver and pair.second == second.solver and any unit: Int {
-        is_least_gain(pair.sure_gain, first.trials, second.trials, unit, budget)
-      }
+      pair.first == first.solver
+        and pair.second == second.solver
+        and is_least_gain(pair.sure_gain, first.trials, second.trials, budget)
     }
   }
 }
 
 // No way that the undecided attempts could have ended gives less than this gain, and one gives just
-// that. A whole target is worth `unit`.
-spec fn is_least_gain(
-  gain: F64,
-  first: [Trials],
-  second: [Trials],
-  unit: Int,
-  budget: Int,
-) -> Bool {
+// that.
+spec fn is_least_gain(gain: F64, first: [Trials], second: [Trials], budget: Int) -> Bool {
   opaque
 
-  whole = unit * first.size
-  (our_least, our_most) =
-    (parts_of(first, unit, budget, :recorded), parts_of(first, unit, budget, :best_case))
-  (their_least, their_most) =
-    (parts_of(second, unit, budget, :recorded), parts_of(second, unit, budget, :best_case))
-  is_unit_for(first, unit)
-    and is_unit_for(second, unit)
-    and (gain == rounded(gain_of(our_least, their_most), whole)
-      or gain == rounded(gain_of(our_most, their_least), whole))
+  (gain == gain_with(
+    first,
+    credits(first, budget, :recorded),
+    second,
+    credits(second, budget, :best_case),
+  )
+      or gain == gain_with(
+        first,
+        credits(first, budget, :best_case),
+        second,
+        credits(second, budget, :recorded),
+      ))
     and every ours: [Int] {
       every theirs: [Int] {
-        if lies_between(our_least, ours, our_most)
-            and lies_between(their_least, theirs, their_most) {
-          gain <= rounded(gain_of(ours, theirs), whole)
+        if could_succeed(first, ours, budget) and could_succeed(second, theirs, budget) {
+          gain <= gain_with(first, ours, second, theirs)
         }
       }
     }
 }
 
-spec fn parts_of(all: [Trials], unit: Int, budget: Int, view: View) -> [Int] {
-  all.map(trials => part_of(trials, unit, budget, view))
+spec fn credits(all: [Trials], budget: Int, view: View) -> [Int] {
+  all.map(trials => trials.credited(budget, view))
 }
 
-spec fn lies_between(least: [Int], parts: [Int], most: [Int]) -> Bool {
-  least.size == parts.size
-    and parts.size == most.size
-    and every at, part in parts { least[at] <= part <= most[at] }
+// On each target, this many runs could have succeeded.
+spec fn could_succeed(all: [Trials], counts: [Int], budget: Int) -> Bool {
+  counts.size == all.size and every at, trials in all {
+    0 <= counts[at] - trials.successes_by(budget) <= trials.undecided_by(budget)
+  }
+}
+
+// The gain of two solvers, if they had these numbers of successes on each target.
+spec fn gain_with(first: [Trials], ours: [Int], second: [Trials], theirs: [Int]) -> F64 {
+  unit = product_of_runs(first + second)
+  rounded(gain_of(parts_of(first, ours, unit), parts_of(second, theirs, unit)), unit * first.size)
+}
+
+spec fn parts_of(all: [Trials], counts: [Int], unit: Int) -> [Int] {
+  if counts.size != all.size { return [] }
+  range_list(0, all.size).map(at => unit / all[at].outcomes.size * counts[at])
 }
 
 // How far the better of two solvers on each target is above the better one in all.

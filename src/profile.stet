@@ -186,6 +186,20 @@ internal fn Profile.scores_at(self, budget: Effort, scale: Scale) -> List<Score>
   @trials.map(trials => scale.worth(trials).mul_int(trials.reached_by(budget)))
 }
 
+// What it would have scored if every undecided attempt had succeeded.
+internal fn Profile.best_case_scores_at(self, budget: Effort, scale: Scale) -> List<Score> {
+  claim result.size == @trials.size
+  claim if scale.target.value() > 0 {
+    every at, trials in @trials {
+      result[at].value() == part_of(trials, scale.target.value(), budget, :best_case)
+    }
+  }
+
+  @trials.map(
+    trials => scale.worth(trials).mul_int(trials.reached_by(budget) + trials.undecided_at(budget))
+  )
+}
+
 pub proof fn more_budget_never_reaches_less(profile: Profile, less: Effort, more: Effort) {
   require less <= more
 

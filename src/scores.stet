@@ -81,3 +81,7 @@ internal fn total(scores: [Score]) -> Score {
 internal fn larger(a: Score, b: Score) -> read Score {
   if a.compare(b) < 0 { b } else { a }
 }
+
+internal fn smaller(a: Score, b: Score) -> read Score {
+  if a.compare(b) > 0 { b } else { a }
+}
