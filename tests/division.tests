@@ -1,5 +1,5 @@
 import profiles { Division, Effort }
-import ./helpers { across, compare_on_best, run_of, solving }
+import ./helpers { across, compare_on_best, compare_on_zero, falling_short, run_of, solving }
 
 fn turns_of(division: Division) -> List<(Text, Effort)> {
   division.turns.map(turn => (turn.solver, turn.effort))
@@ -143,4 +143,36 @@ test "one more unit of budget doesn't lose a target" {
   comparison = compare_on_best(runs)
   expect comparison.divide(11).share == 0.6
   expect comparison.divide(12).share == 0.6
+}
+
+// This many runs on each of the problems p0, p1 and so on, of which some succeed at one effort.
+fn repeated(solver: Str, runs: Size, effort: Effort, successes: [Size]) -> List<profiles.Run> {
+  List.filled_by(runs * successes.size, at => {
+    (problem, run) = (at / runs, at % runs)
+    if run < successes[problem] {
+      solving(solver, "p{problem}", effort)
+    } else {
+      falling_short(solver, "p{problem}")
+    }
+  })
+}
+
+test "of equally good shortcuts from one point, rounding doesn't pass over the first solver's" {
+  // As floats, b's nine ninths add up to more than a's one.
+  runs = repeated("a", 1, 10, [1, 0, 0])
+    + repeated("b", 9, 10, [0, 9, 0])
+    + repeated("c", 2, 1, [0, 0, 1])
+  division = compare_on_zero(runs).divide(10)
+  expect turns_of(division) == [("a", 10)] and division.share == 1.0 / 3.0
+}
+
+test "of equally good shortcuts from two points, rounding doesn't pass over the earlier" {
+  // Running c for 1 and then b for 9 is as good, and as floats it's better.
+  runs = repeated("a", 2, 10, [2, 1, 0, 0, 0])
+    + repeated("b", 9, 9, [0, 0, 9, 0, 0])
+    + repeated("c", 2, 1, [0, 0, 0, 1, 0])
+    + repeated("d", 4, 1, [0, 0, 0, 0, 1])
+
+  division = compare_on_zero(runs).divide(10)
+  expect turns_of(division) == [("a", 10)] and division.share == 0.3
 }
