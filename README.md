@@ -143,7 +143,7 @@ libraries, including its big integers.
 ## What's only tested
 These are tested by examples, and against a plain model on random studies. Those have up to three
 solvers and three problems, with the default gaps or others, and with targets that round. Divisions
-are also tried with five solvers and twelve problems.
+are also tried with five solvers and twelve problems, and with ties that floats would break.
 - just where the baseline and the targets fall, and that removing invalid solutions never moves them
 - that a target is the number worked out by hand, which is also tried on floats of every size
 - the median and expected efforts

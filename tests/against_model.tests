@@ -1,6 +1,6 @@
 import profiles { Comparison, Pair, Tally }
 import ./model { Study, Target, has_reached, is_undecided }
-import ./studies { horizon, lumpy_study_from, study_from }
+import ./studies { horizon, lumpy_study_from, study_from, tied_study_from }
 
 fn compared(study: Study) -> Comparison {
   gaps = study.own_gaps else return profiles.compare(study.problems, study.runs)
@@ -220,6 +220,19 @@ test "a division has the model's turns, however tight the budget" (seed: u64) {
     targets = study.targets()
     comparison = compared(study)
     for budget in 0..=2 * horizon {
+      expect comparison.divide(budget) == study.divide(targets, budget, horizon)
+    }
+  }
+}
+
+test "rounding never chooses between plans that the model finds equally good" (seeds: [u64; 5]) {
+  for seed in seeds {
+    study = tied_study_from(seed)
+    targets = study.targets()
+    comparison = compared(study)
+
+    // At these budgets, the quick turns can crowd out a slow one.
+    for budget in horizon - 1..=horizon + 1 {
       expect comparison.divide(budget) == study.divide(targets, budget, horizon)
     }
   }

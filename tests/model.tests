@@ -15,8 +15,9 @@ pub fn Study.gaps(self) -> List<Gap> { @own_gaps else [0.5, 0.1, 0.01, 0.001, 0.
 // One target, whose value is none if its problem has no valid solution.
 pub data Target { problem: Problem, gap: Gap, value: F64? }
 
-// Shares are counted in this many parts of a target, which up to 6 runs divide evenly.
-const parts = 60
+// Shares are counted in this many parts of a target, which every drawn number of runs divides
+// evenly.
+const parts = 180
 
 fn is_better(goal: Goal, a: F64, b: F64) -> Bool {
   if goal == :minimize { a < b } else { a > b }

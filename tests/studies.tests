@@ -58,6 +58,40 @@ pub fn lumpy_study_from(seed: u64) -> Study {
   study
 }
 
+// A study in which many plans are equally good, though their gains differ as floats. Each solver is
+// either quick and unreliable, or slow. As floats, nine ninths are above 1 and ten tenths below it.
+pub fn tied_study_from(seed: u64) -> Study {
+  var rng = random.new(seed)
+  problems = List.filled_by(6, at => Problem { name: "p{at}" })
+  var study = Study { problems, solvers: solver_names[..4], runs: [], own_gaps: [0.0] }
+  for solver in study.solvers {
+    is_quick = rng.below(2) == 0
+    effort = if is_quick { 1 } else { horizon - rng.below(2) }
+    solved = some_of(
+      edit rng,
+      problems.map(problem => problem.name),
+      if is_quick { 1 } else { 1 + rng.below(2) },
+    )
+    for problem in problems {
+      is_half = is_quick or rng.below(2) == 0
+      repeats = if is_half { [2, 12, 18][rng.below(3)] } else { [1, 9, 10][rng.below(3)] }
+      for at in 0..repeats {
+        is_valid = solved.has(problem.name) and (not is_half or at % 2 == 0)
+        history: List<Point> = [Point { effort, value: 0.0, is_valid }]
+        study.runs.push(Run {
+          solver,
+          problem: problem.name,
+          history,
+          ending: :finished,
+          spent: horizon,
+        })
+      }
+    }
+  }
+
+  study
+}
+
 fn some_of(edit rng: Rng, names: [Text], count: Int) -> List<Text> {
   var shuffled = copy names
   rng.shuffle(edit shuffled)
