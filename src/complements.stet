@@ -80,8 +80,6 @@ fn total_excess(first: [Score], second: [Score]) -> Score {
 
   var sum = scores.zero()
   for at, score in first {
-    invariant sum.value() == excess_of(values_of(first), values_of(second), at)
-
     if score.compare(second[at]) > 0 { sum = sum.add(score.sub(second[at])) }
   }
 

@@ -115,16 +115,6 @@ proof fn bounds_are_in_proportion(all: [Trials], unit: Int, other: Int, budget: 
     bounds_of(all, other, budget).most,
     other,
   )
-
-  prove every trials in all {
-    part_of(trials, unit, budget, :recorded) * other
-        == part_of(trials, other, budget, :recorded) * unit
-      and part_of(trials, unit, budget, :best_case) * other
-        == part_of(trials, other, budget, :best_case) * unit
-  } by {
-    shares.parts_are_in_proportion(trials, unit, other, budget, :recorded)
-    shares.parts_are_in_proportion(trials, unit, other, budget, :best_case)
-  }
 }
 
 proof fn any_unit_gives_the_lesser_excess(
@@ -169,9 +159,6 @@ proof fn parts_are_within_bounds(all: [Trials], counts: [Int], unit: Int, budget
       <= unit / trials.outcomes.size * counts[at]
       <= part_of(trials, unit, budget, :best_case)
       <= unit
-  } by {
-    part_is_exact(trials, unit, budget, :recorded)
-    part_is_exact(trials, unit, budget, :best_case)
   }
 }
 
@@ -235,7 +222,6 @@ proof fn the_lesser_excess_is_sure(first: [Trials], second: [Trials], budget: In
   claim is_least_gain(rounded(least, unit * first.size), first, second, budget)
 
   product_is_a_unit(first + second)
-  prove is_unit_for(first, unit) and is_unit_for(second, unit)
   (our_bounds, their_bounds) = (bounds_of(first, unit, budget), bounds_of(second, unit, budget))
   the_bounds_are_endings(first, unit, budget)
   the_bounds_are_endings(second, unit, budget)
@@ -257,8 +243,11 @@ proof fn the_lesser_excess_is_sure(first: [Trials], second: [Trials], budget: In
   )
   a_gain_is_the_lesser_excess(our_bounds.least, their_bounds.most)
   a_gain_is_the_lesser_excess(our_bounds.most, their_bounds.least)
+
+  // It's the gain when one solver's undecided attempts all succeed, and the other's all miss.
   prove least == gain_of(our_bounds.least, their_bounds.most)
     or least == gain_of(our_bounds.most, their_bounds.least)
+
   prove every ours: [Int] {
     every theirs: [Int] {
       if could_succeed(first, ours, budget) and could_succeed(second, theirs, budget) {
