@@ -75,8 +75,8 @@ by running `quick` for 5. demo/main.stet prints a fuller report.
 An *attempt* is one run's try at one target. A *share* is the part of the attempts that succeeded,
 with every problem weighing the same however often it was run. Past its cutoff, an attempt that fell
 short is *undecided*. It still counts against `share`, and `best_case_share` shows how much of a
-difference that could make, with the targets as they are. Divisions, `leaders_at` and a pair's `share`
-and `gain` count an undecided attempt as a miss.
+difference that could make, with the targets as they are. Divisions, `leaders_at` and a pair's
+`share` and `gain` count an undecided attempt as a miss.
 
 So two solvers that were cut off early on different problems can have a large gain, though they might
 have done just the same had they run on. A pair's `sure_gain` is the least that its gain could be,
@@ -103,8 +103,6 @@ libraries, including its big integers.
 - It refuses just these: no runs, no gaps, a problem that's listed twice, a run on one that isn't
   listed, a finished or failed run with a point after its end, a solver with no run on some problem,
   and a problem whose `best_known` is worse than its `baseline`. It accepts everything else.
-- If you give both ends, no value reaches a target from the side of the `baseline` that's away from
-  the `best_known`.
 - It lists each solver once, in byte order. It records one outcome for every run at every target of
   its problem, whether or not the run reached it, under that target's own problem and gap. The
   summaries count those runs and their points exactly.
@@ -114,6 +112,8 @@ libraries, including its big integers.
   value and a baseline, each of which is a valid solution's value or one that you gave, and no valid
   solution beats that best. A `baseline` that you gave is always used, and the best is never worse
   than your `best_known`. That the targets lie between those two is checked on every call.
+- Given that check, if you give both ends, no value reaches a target from the side of the `baseline`
+  that's away from the `best_known`.
 - `only` keeps every solver, and the named problems' targets, outcomes and summaries, unchanged and
   with no others. It returns none just when there are no names, or one isn't a problem here.
 
