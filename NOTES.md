@@ -1,7 +1,9 @@
 # Notes
 
 ## Open questions
-None.
+- A clear lead has no last budget "if the solver is clearly ahead of them all at the largest budget".
+  If that solver also had an earlier clear lead, should that one have none either? We assume not: it
+  ended, so it keeps its last budget, and only the final lead can be without one.
 
 ## Rules that must always hold
 1. A run that never reached a target stays in the denominator.
@@ -16,6 +18,13 @@ None.
 8. A valid value that equals the target worked out by hand reaches it.
 9. A problem whose given ends contradict its goal is never compared.
 10. However the undecided attempts might have ended, a pair's gain is never below its `sure_gain`.
+11. A solver that's clearly ahead would still be ahead, however the undecided attempts had ended.
+12. Every leader is a contender, and a clear lead names only the leader.
+13. Luck seldom passes. Of all the ways to deal two solvers' runs on each problem between them,
+    keeping how many each has, at most one in the strictness squared puts either clearly ahead at a
+    given budget.
+14. Rounding never decides who is clearly ahead, and the order of the runs never changes a contest,
+    the contenders or a clear lead.
 
 ## Other rules
 - A run that crashed keeps what it found first. A user who doesn't trust those solutions can mark
@@ -48,3 +57,8 @@ None.
   solver's starting point already reaches a target.
 - A division takes a shortcut only if that beats the plain greedy turns. Of equally good shortcuts
   it takes the earliest, then the first solver's, and then the shortest.
+- The largest budget is the largest Int, so a lead that a rival's cutoffs later make unclear has a
+  last budget, even if no run went on that long.
+- A problem with no targets adds nothing to a margin, but it counts among the problems. A run on it
+  that was cut off still raises its solver's best-case share.
+- Where nobody has reached anything, every solver is a contender.
