@@ -4,6 +4,7 @@ pub module
 
 import ./src/comparison
 import ./src/greedy
+import ./src/margins
 import ./src/profile
 import ./src/refusals
 import ./src/runs as input
@@ -19,6 +20,7 @@ pub type Ending = input.Ending
 pub type Effort = input.Effort
 pub type Gap = targets.Gap
 pub type Finite = targets.Finite
+pub type Strictness = margins.Strictness
 
 // What comes out.
 pub type Comparison = comparison.Comparison
@@ -28,6 +30,7 @@ pub type Summary = profile.Summary
 pub type Tally = profile.Tally
 pub type Lead = comparison.Lead
 pub type Pair = comparison.Pair
+pub type Contest = comparison.Contest
 pub type Division = comparison.Division
 pub type Turn = greedy.Turn
 pub type Trials = trials.Trials

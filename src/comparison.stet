@@ -1,6 +1,7 @@
 // Every solver's results, against the same targets.
 
 part complements
+part contests
 part division
 part leads
 part proofs/comparison
@@ -10,6 +11,7 @@ part proofs/leads
 
 import ./fractions { is_fraction, rounded, rounding_keeps_order }
 import ./greedy { Plan, Turn, effort_in }
+import ./margins { Margin, Strictness, default_strictness }
 import ./profile { Profile, Tally, start_of }
 import ./refusals { Refusal, can_be_compared, check_goals, check_input, cover, have_own_names }
 import ./runs { Effort, Run, counts, is_no_worse }
@@ -143,6 +145,11 @@ pub fn Comparison.only(self, problems: [Str]) -> Comparison? {
 
 // Every profile lists the same targets, in the same order.
 fn Comparison.target_count(self) -> Size { @profiles[0].trials.size }
+
+// One scale for all the solvers, so that their scores can be compared.
+fn Comparison.scale(self) -> Scale {
+  Scale(@profiles.flat_map(profile => profile.run_counts()), @target_count())
+}
 
 // The claims are written in terms of these definitions.
 

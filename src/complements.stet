@@ -19,7 +19,7 @@ pub data Pair {
 pub fn Comparison.complements(self, budget: Effort) -> List<Pair> {
   claim every pair in result { @has_true_sure_gain(pair, budget) }
 
-  scale = Scale(@profiles.flat_map(profile => profile.run_counts()), @target_count())
+  scale = @scale()
   on_targets = @profiles.map(profile => profile.scores_at(budget, scale))
   best_cases = @profiles.map(profile => profile.best_case_scores_at(budget, scale))
   alone = on_targets.map(its_scores => scores.total(its_scores))

@@ -24,10 +24,16 @@ internal fn Numeral.mul(self, other: Numeral) -> Numeral {
   Numeral { digits: @digits.mul(other.digits), power: @power + other.power }
 }
 
+// Returns a numerator and a denominator.
+internal fn Numeral.to_fraction(self) -> (Integer, Integer) {
+  power = min(@power, 0)
+  (@in_units_of(power), ten_to(-power))
+}
+
 // Returns the nearest float, with a tie going to the even one, or none if that's infinite.
 internal fn Numeral.to_float(self) -> F64? {
-  power = min(@power, 0)
-  value = try @in_units_of(power).divide_to_float(ten_to(-power))
+  (above, below) = @to_fraction()
+  value = try above.divide_to_float(below)
   if value == 0.0 { 0.0 } else { value }  // A -0 would print oddly.
 }
 

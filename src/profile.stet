@@ -1,6 +1,6 @@
 // One solver's results on every problem.
 
-part curves, proofs/curves
+part curves, proofs/curves, samples
 
 import ./fractions { is_fraction, rounded }
 import ./refusals { Pairing, Refusal, cover }

@@ -68,6 +68,12 @@ internal fn Scale.share(self, score: Score) -> F64 {
   fractions.to_float(score, @whole)
 }
 
+// Returns the float nearest to one share less another. That can be far smaller than either, and too
+// small for `share` to round rightly.
+internal fn Scale.difference(self, score: Score, other: Score) -> F64 {
+  score.sub(other).divide_to_float(@whole) else panic("a whole isn't 0")
+}
+
 internal fn zero() -> Score { Integer.from_int(0) }
 
 internal fn total(scores: [Score]) -> Score {

@@ -1,0 +1,43 @@
+// What a margin needs to know about a solver's runs. Runs are the independent samples, since the
+// attempts of one run tend to succeed together.
+
+part of profile
+
+// A solver's runs on one problem, at some budget. A run's count is how many targets it has reached.
+internal data Sample {
+  runs: Int,
+  worth: Score,  // What one success is worth.
+  reached: Int,  // The sum of the runs' counts.
+  squares: Int,  // The sum of those counts' squares.
+}
+
+// Where a solver stands at some budget, exactly.
+internal data Standing {
+  score: Score,
+  best_case: Score,
+  samples: List<Sample>,  // One for each problem.
+}
+
+internal fn Profile.standing_at(self, budget: Effort, scale: Scale) -> Standing {
+  Standing {
+    score: scores.total(@scores_at(budget, scale)),
+    best_case: scores.total(@best_case_scores_at(budget, scale)),
+    samples: @rows().map(row => sample_of(row, budget, scale)),
+  }
+}
+
+// The trials of each problem in turn.
+fn Profile.rows(self) -> List<[Trials]> { @trials.chunks_by(trials => trials.problem[..]) }
+
+fn sample_of(row: [Trials], budget: Effort, scale: Scale) -> Sample {
+  counts = List.filled_by(row[0].outcomes.size, run => {
+    row.count(trials => trials.outcomes[run] is :reached(effort) and effort <= budget)
+  })
+
+  Sample {
+    runs: counts.size,
+    worth: scale.worth(row[0]),
+    reached: counts.sum(),
+    squares: counts.sum(count => count * count),
+  }
+}
