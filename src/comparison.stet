@@ -12,7 +12,7 @@ part proofs/leads
 import ./fractions { is_fraction, rounded, rounding_keeps_order }
 import ./greedy { Plan, Turn, effort_in }
 import ./margins { Margin, Strictness, default_strictness }
-import ./profile { Profile, Tally, start_of }
+import ./profile { Profile, Standing, Tally, start_of }
 import ./refusals { Refusal, can_be_compared, check_goals, check_input, cover, have_own_names }
 import ./runs { Effort, Run, counts, is_no_worse }
 import ./scores { Scale, Score }

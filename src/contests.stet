@@ -10,6 +10,10 @@ pub data Contest {
 
   // The one whose share, less the other's best-case share, is more than the margin.
   clearly_ahead: Text?,
+
+  // The problems where each is clearly ahead on that problem alone, in the comparison's order.
+  first_ahead_on: List<Text>,
+  second_ahead_on: List<Text>,
 }
 
 // Returns a contest for each pair of solvers, in the order of their first names and then their
@@ -39,9 +43,28 @@ pub fn Comparison.contests(
         } else {
           none
         },
+        first_ahead_on: @problems_won(ours, theirs, strictness),
+        second_ahead_on: @problems_won(theirs, ours, strictness),
       })
     }
   }
 
   contests
+}
+
+fn Comparison.problems_won(
+  self,
+  ours: Standing,
+  theirs: Standing,
+  strictness: Strictness,
+) -> List<Text> {
+  var problems = List<Text>()
+  for at, summary in @profiles[0].summaries {
+    margin = Margin(ours.samples[at..at + 1], theirs.samples[at..at + 1], strictness)
+    if margin.separates(ours.samples[at].score(), theirs.samples[at].best_case()) {
+      problems.push(summary.problem)
+    }
+  }
+
+  problems
 }

@@ -9,7 +9,12 @@ internal data Sample {
   worth: Score,  // What one success is worth.
   reached: Int,  // The sum of the runs' counts.
   squares: Int,  // The sum of those counts' squares.
+  undecided: Int,
 }
+
+internal fn Sample.score(self) -> Score { @worth.mul_int(@reached) }
+
+internal fn Sample.best_case(self) -> Score { @worth.mul_int(@reached + @undecided) }
 
 // Where a solver stands at some budget, exactly.
 internal data Standing {
@@ -39,5 +44,6 @@ fn sample_of(row: [Trials], budget: Effort, scale: Scale) -> Sample {
     worth: scale.worth(row[0]),
     reached: counts.sum(),
     squares: counts.sum(count => count * count),
+    undecided: row.sum(trials => trials.undecided_at(budget)),
   }
 }

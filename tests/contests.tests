@@ -14,6 +14,10 @@ fn result_of(contest: Contest) -> (F64, Text, Text?) {
   (contest.difference, contest.margin.to_fixed(6), contest.clearly_ahead)
 }
 
+fn problems_of(contest: Contest) -> (List<Text>, List<Text>) {
+  (contest.first_ahead_on, contest.second_ahead_on)
+}
+
 test "six successes against four may be luck" {
   comparison = compare_on_zero(ten_runs("a", "p", [(6, 5)]) + ten_runs("b", "p", [(4, 5)]))
   before = only_contest(comparison, 4)
@@ -25,6 +29,7 @@ test "six successes against four may be luck" {
 test "nine successes against one are more than luck" {
   comparison = compare_on_zero(ten_runs("a", "p", [(1, 5)]) + ten_runs("b", "p", [(9, 5)]))
   expect comparison.contests(5).map(result_of) == [(-0.8, "0.688247", "b")]
+  expect problems_of(only_contest(comparison, 5)) == ([], ["p"])
 }
 
 // Each solver has one run on each problem, and just one of the two succeeds.
@@ -76,12 +81,35 @@ fn with_three_gaps() -> Comparison {
 test "a run is one sample, however many targets it reaches" {
   expect result_of(only_contest(with_three_gaps(), 5)) == (13.0 / 36.0, "0.595119", none)
   expect result_of(only_contest(with_three_gaps(), 5, 1.5)) == (13.0 / 36.0, "0.297560", "a")
+  expect problems_of(only_contest(with_three_gaps(), 5, 1.5)) == (["p"], [])
 }
 
 test "undecided attempts count against being clearly ahead, and leave the margin alone" {
   comparison = compare_on_zero(against_stopped_runs(4, :cut_off))
   expect result_of(only_contest(comparison, 10)) == (1.0, "0.688247", "a")
   expect result_of(only_contest(comparison, 11)) == (1.0, "0.688247", none)
+  expect problems_of(only_contest(comparison, 10)) == (["p"], [])
+  expect problems_of(only_contest(comparison, 11)) == ([], [])
+}
+
+test "a solver can be clearly ahead in all, and on no problem alone" {
+  contest = only_contest(one_run_each(10, 0), 5)
+  expect contest.clearly_ahead == "a"
+  expect problems_of(contest) == ([], [])
+}
+
+test "solvers that complement each other are each clearly ahead on their own problem" {
+  expect problems_of(only_contest(compare_on_zero(opposite_runs()), 5)) == (["p"], ["q"])
+}
+
+test "a contest lists problems in the comparison's order" {
+  names: List<Text> = ["z", "p", "q"]
+  runs = names.flat_map(name => ten_runs("a", name, [(10, 5)]) + ten_runs("b", name))
+  comparison = compare_on_zero(runs)
+  expect only_contest(comparison, 5).first_ahead_on == names
+
+  narrowed = comparison.only(["q", "z"]) else panic("both are problems")
+  expect only_contest(narrowed, 5).first_ahead_on == ["z", "q"]
 }
 
 test "a narrowed comparison has the margin of its own problems" {
