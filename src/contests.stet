@@ -52,6 +52,29 @@ pub fn Comparison.contests(
   contests
 }
 
+// Returns the solvers that nobody is clearly ahead of at this budget, in the order of their names.
+pub fn Comparison.contenders(
+  self,
+  budget: Effort,
+  strictness: Strictness = default_strictness,
+) -> List<Text> {
+  scale = @scale()
+  standings = @profiles.map(profile => profile.standing_at(budget, scale))
+
+  var contenders = List<Text>()
+  for at, standing in standings {
+    if not standings.any(rival => is_clearly_ahead(rival, standing, strictness)) {
+      contenders.push(@profiles[at].solver)
+    }
+  }
+
+  contenders
+}
+
+fn is_clearly_ahead(ours: Standing, theirs: Standing, strictness: Strictness) -> Bool {
+  Margin(ours.samples, theirs.samples, strictness).separates(ours.score, theirs.best_case)
+}
+
 fn Comparison.problems_won(
   self,
   ours: Standing,
