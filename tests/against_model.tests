@@ -1,11 +1,7 @@
-import profiles { Comparison, Pair, Tally }
+import profiles { Pair, Tally }
+import ./helpers { compared }
 import ./model { Study, Target, has_reached, is_undecided }
 import ./studies { horizon, lumpy_study_from, study_from, tied_study_from }
-
-fn compared(study: Study) -> Comparison {
-  gaps = study.own_gaps else return profiles.compare(study.problems, study.runs)
-  profiles.compare(study.problems, study.runs, gaps)
-}
 
 fn tally_of(study: Study, targets: [Target], solver: Str, budget: profiles.Effort) -> Tally {
   var attempts = 0, reached = 0, undecided = 0, score = 0, open_score = 0

@@ -1,4 +1,10 @@
 import profiles { Effort, Ending, Point, Problem, Run }
+import ./model { Study }
+
+pub fn compared(study: Study) -> profiles.Comparison {
+  gaps = study.own_gaps else return profiles.compare(study.problems, study.runs)
+  profiles.compare(study.problems, study.runs, gaps)
+}
 
 pub fn problems_named(names: [Str]) -> List<Problem> { names.map(name => Problem { name }) }
 

@@ -1,6 +1,6 @@
 // Makes small random studies, with few enough efforts and values that ties are common.
 
-import profiles { Ending, Finite, Gap, Goal, Point, Problem, Run }
+import profiles { Ending, Finite, Gap, Goal, Point, Problem, Run, Strictness }
 import random { Rng }
 import ./model { Study }
 
@@ -90,6 +90,47 @@ pub fn tied_study_from(seed: u64) -> Study {
   }
 
   study
+}
+
+// A study in which the solvers take turns to pull ahead, with enough runs for that to be clear.
+pub fn racing_study_from(seed: u64) -> Study {
+  var rng = random.new(seed)
+  problems = List.filled_by(1 + rng.below(3), at => {
+    Problem { name: "p{9 - at}", best_known: 0.0, baseline: 10.0 }
+  })
+
+  solvers = solver_names[..2 + rng.below(3)]
+  var study = Study { problems, solvers, runs: [], own_gaps: [0.5, 0.0, 0.9, 0.2] }
+  for solver in solvers {
+    // Its runs tend to improve at these efforts, to about these values.
+    efforts = List.filled_by(3, _ => rng.below(horizon)).sorted()
+    values = List.filled_by(3, _ => rng.below(11)).sorted().reversed()
+    for problem in problems {
+      for _ in 0..1 + rng.below(8) {
+        history = List.filled_by(3, at => {
+          Point { effort: efforts[at] + rng.below(2), value: F64(values[at] + rng.below(2)) }
+        })
+
+        is_cut_off = rng.below(6) == 0
+        study.runs.push(Run {
+          solver,
+          problem: problem.name,
+          history,
+          ending: if is_cut_off { :cut_off } else { :finished },
+          spent: if is_cut_off { rng.below(horizon + 1) } else { horizon },
+        })
+      }
+    }
+  }
+
+  rng.shuffle(edit study.runs)
+  study
+}
+
+// Whole and short ones often make a margin that equals a difference.
+pub fn strictness_from(seed: u64) -> Strictness {
+  var rng = random.new(seed +% 1)
+  [1.0, 1.0, 1.2, 1.5, 2.0, 3.0, 1.0 + rng.float(), 1.0 + 9.0 * rng.float()][rng.below(8)]
 }
 
 fn some_of(edit rng: Rng, names: [Text], count: Int) -> List<Text> {
