@@ -29,6 +29,7 @@ pub type Profile = profile.Profile
 pub type Summary = profile.Summary
 pub type Tally = profile.Tally
 pub type Lead = comparison.Lead
+pub type ClearLead = comparison.ClearLead
 pub type Pair = comparison.Pair
 pub type Contest = comparison.Contest
 pub type Division = comparison.Division

@@ -1,5 +1,6 @@
 // Every solver's results, against the same targets.
 
+part clear_leads
 part complements
 part contests
 part division
@@ -13,6 +14,7 @@ import ./fractions { is_fraction, rounded, rounding_keeps_order }
 import ./greedy { Plan, Turn, effort_in }
 import ./margins { Margin, Strictness, default_strictness }
 import ./profile { Profile, Standing, Tally, start_of }
+import ./races { Race }
 import ./refusals { Refusal, can_be_compared, check_goals, check_input, cover, have_own_names }
 import ./runs { Effort, Run, counts, is_no_worse }
 import ./scores { Scale, Score }

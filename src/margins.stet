@@ -13,7 +13,10 @@ pub type Strictness = F64 where 1.0 <= it <= 10.0
 pub const default_strictness: Strictness = 3.0
 
 // As a score, the margin is the square root of `total` over `divisor`.
-internal type Margin { total: Integer, divisor: Integer }
+internal type Margin { terms: List<Term>, total: Integer, divisor: Integer }
+
+// A problem adds the product of these to the total. Only its spread depends on the budget.
+type Term { weight: Integer, spread: Int }
 
 // The two solvers' samples are of the same problems, and on the same Scale.
 internal fn Margin.new(ours: [Sample], theirs: [Sample], strictness: Strictness) -> Margin {
@@ -22,22 +25,34 @@ internal fn Margin.new(ours: [Sample], theirs: [Sample], strictness: Strictness)
   (above, below) = Numeral(strictness).to_fraction()
   degrees = List.filled_by(ours.size, at => ours[at].runs + theirs[at].runs - 1)
   common = Scale(degrees, 1).target
+  multiple = common.mul(above).mul(above)
 
-  // With m and n runs, a problem adds its spread over m * n * (m + n - 1).
-  var total = scores.zero()
+  // With m and n runs, a problem's spread is divided by m * n * (m + n - 1).
+  var terms = List<Term>(), total = scores.zero()
   for at, sample in ours {
-    division = common.div_rem_floor(Integer.from_int(degrees[at]))
+    division = multiple.div_rem_floor(Integer.from_int(degrees[at]))
       else panic("two solvers have at least two runs")
 
     weight = sample.worth.mul(theirs[at].worth).mul(division.quotient)
-    total = total.add(weight.mul_int(spread(sample, theirs[at])))
+    term = Term { weight, spread: spread_of(sample, theirs[at]) }
+    total = total.add(term.weight.mul_int(term.spread))
+    terms.push(term)
   }
 
-  Margin { total: total.mul(above).mul(above), divisor: common.mul(below).mul(below) }
+  Margin { terms, total, divisor: common.mul(below).mul(below) }
+}
+
+// Moves one problem to another budget, at which the two solvers have these samples.
+internal fn Margin.update(edit self, problem: Size, ours: Sample, theirs: Sample) {
+  spread = spread_of(ours, theirs)
+  edit term = @terms[problem]
+  if spread == term.spread { return }
+  @total = @total.add(term.weight.mul_int(spread - term.spread))
+  term.spread = spread
 }
 
 // The variance of the pooled runs' counts, times (m + n) * (m + n - 1).
-fn spread(ours: Sample, theirs: Sample) -> Int {
+fn spread_of(ours: Sample, theirs: Sample) -> Int {
   reached = ours.reached + theirs.reached
   (ours.runs + theirs.runs) * (ours.squares + theirs.squares) - reached * reached
 }

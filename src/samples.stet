@@ -47,3 +47,42 @@ fn sample_of(row: [Trials], budget: Effort, scale: Scale) -> Sample {
     undecided: row.sum(trials => trials.undecided_at(budget)),
   }
 }
+
+// From this budget on, one more of a run's attempts counts as reached, or as undecided.
+internal data Change {
+  budget: Effort,
+  problem: Size,
+  count_before: Size?,  // The run's count, if this adds to it. Otherwise the attempt is undecided.
+}
+
+// All that changes a standing after a budget of 0.
+internal fn Profile.changes(self) -> List<Change> {
+  var changes = List<Change>()
+  for problem, row in @rows() {
+    for run in 0..row[0].outcomes.size {
+      // A run's successes all come before its cutoff, so a success's position is the count before
+      // it. Which target an event is for doesn't matter here.
+      var events = row.filter_map(trials => event_of(trials.outcomes[run], 0))
+      events.sort_by_int(event => event.budget)
+      for at, event in events {
+        if event.budget == 0 { continue }
+        count_before = if event.is_success { some(at) } else { none }
+        changes.push(Change { budget: event.budget, problem, count_before })
+      }
+    }
+  }
+
+  changes
+}
+
+internal fn Standing.apply(edit self, change: Change) {
+  edit sample = @samples[change.problem]
+  @best_case = @best_case.add(sample.worth)
+  if change.count_before is some(count) {
+    @score = @score.add(sample.worth)
+    sample.reached += 1
+    sample.squares += 2 * count + 1
+  } else {
+    sample.undecided += 1
+  }
+}
