@@ -1,9 +1,9 @@
-// Tries contests and contenders on drawn studies.
+// Tries contests, contenders and clear leads on drawn studies.
 
 import profiles { Contest, Point, Run }
 import random
 import ./helpers { compared }
-import ./margin_model { contenders_of, contests_of }
+import ./margin_model { clear_leads_of, contenders_of, contests_of }
 import ./model { Study }
 import ./studies { horizon, racing_study_from, strictness_from, study_from }
 
@@ -22,6 +22,14 @@ test "contests and contenders match the model at every budget" (seed: u64) {
       }
 
       expect comparison.contenders(budget, strictness) == contenders_of(study, expected)
+    }
+  }
+}
+
+test "clear leads match the model" (seed: u64) {
+  for study in [study_from(seed), racing_study_from(seed)] {
+    for strictness in [1.0, strictness_from(seed)] {
+      expect compared(study).clear_leads(strictness) == clear_leads_of(study, horizon, strictness)
     }
   }
 }
@@ -54,6 +62,16 @@ test "every leader is a contender" (seed: u64) {
     for budget in 0..=horizon + 1 {
       contenders = comparison.contenders(budget, 1.0)
       expect comparison.leaders_at(budget).all(leader => contenders.has(leader))
+    }
+  }
+}
+
+test "a clear lead names the only leader and the only contender, at both of its ends" (seed: u64) {
+  comparison = compared(racing_study_from(seed))
+  for lead in comparison.clear_leads(1.0) {
+    for budget in [lead.first_clear, lead.last_clear else Int.max_value()] {
+      expect comparison.leaders_at(budget) == [lead.solver]
+      expect comparison.contenders(budget, 1.0) == [lead.solver]
     }
   }
 }
@@ -101,13 +119,14 @@ test "at most one deal in the strictness squared puts either solver clearly ahea
   }
 }
 
-test "the order of the runs changes no contest and no contender" (seed: u64) {
+test "the order of the runs changes no contest, contender or clear lead" (seed: u64) {
   strictness = strictness_from(seed)
   var rng = random.new(seed)
   for study in [study_from(seed), racing_study_from(seed)] {
     var shuffled = copy study
     rng.shuffle(edit shuffled.runs)
     (before, after) = (compared(study), compared(shuffled))
+    expect before.clear_leads(strictness) == after.clear_leads(strictness)
     for budget in 0..=horizon + 1 {
       expect before.contests(budget, strictness) == after.contests(budget, strictness)
       expect before.contenders(budget, strictness) == after.contenders(budget, strictness)

@@ -2,7 +2,7 @@
 // calls none of the package's code.
 
 import big { Integer }
-import profiles { Contest, Problem, Run, Strictness }
+import profiles { ClearLead, Contest, Problem, Run, Strictness }
 import ./model { Study, Target, has_reached, is_undecided }
 
 data Fraction { above: Integer, below: Integer }
@@ -132,7 +132,7 @@ pub fn contests_of(
   contests
 }
 
-pub fn contests_with(contests: [Contest], solver: Str) -> List<Contest> {
+fn contests_with(contests: [Contest], solver: Str) -> List<Contest> {
   contests.filter(contest => contest.first == solver or contest.second == solver)
 }
 
@@ -140,4 +140,33 @@ pub fn contenders_of(study: Study, contests: [Contest]) -> List<Text> {
   study.solvers.filter(solver => {
     contests_with(contests, solver).all(contest => (contest.clearly_ahead else solver) == solver)
   })
+}
+
+// No run may have gone on past the horizon, so the budget after it stands for all larger ones.
+pub fn clear_leads_of(study: Study, horizon: Size, strictness: Strictness) -> List<ClearLead> {
+  if study.solvers.size == 1 { return [] }
+
+  targets = study.targets()
+  var leads = List<ClearLead>(), leader: Text? = none, start = 0
+  for budget in 0..=horizon + 1 {
+    contests = contests_of(study, targets, budget, strictness)
+    ahead = study.solvers.filter(solver => contests_with(contests, solver).all(contest => {
+      if contest.first == solver { contest.difference > 0.0 } else { contest.difference < 0.0 }
+    }))
+
+    if ahead.first() != leader { start = budget }
+    leader = ahead.first()
+    solver = leader else continue
+    if not contests_with(contests, solver).all(contest => contest.clearly_ahead == solver) {
+      continue
+    }
+
+    if leads.last()?.start != start {
+      leads.push(ClearLead { solver, start, first_clear: budget, last_clear: none })
+    }
+
+    leads[leads.size - 1].last_clear = if budget > horizon { none } else { some(budget) }
+  }
+
+  leads
 }
