@@ -56,6 +56,34 @@ fn slowing_runs(problems: [Problem]) -> List<Run> {
   })
 }
 
+// A hard case for clear leads: each solver in turn pulls clear until the others catch up, and
+// nearly every success comes at an effort of its own.
+fn overtaking_runs(problems: [Problem]) -> List<Run> {
+  var rng = random.new(2), runs = List<Run>()
+  for at, problem in problems {
+    for solver in 0..solver_count {
+      for _ in 0..10 + rng.below(41) {
+        // In each round, the solvers take turns to improve on half of the problems.
+        history = List.filled_by(5, target => {
+          round = 2 * target + at % 2
+          turn = round * solver_count + (solver + round) % solver_count
+          Point { effort: turn * cutoff + rng.below(cutoff), value: 5.0 * 0.1.powi(target) }
+        })
+
+        runs.push(Run {
+          solver: "s{solver}",
+          problem: problem.name,
+          history,
+          ending: :finished,
+          spent: Int.max_value(),
+        })
+      }
+    }
+  }
+
+  runs
+}
+
 fn timed<T, E>(what: Str, work: fn() -> T fails E) -> T fails E {
   start = Clock.monotonic()
   result = work()
@@ -88,6 +116,40 @@ fn check_study(problems: [Problem], runs: [Run], budget: profiles.Effort) {
     division.turns.sum(turn => turn.effort) + division.unspent == budget,
     "the efforts add up",
   )
+
+  check_luck(comparison, budget)
+}
+
+fn check_luck(comparison: profiles.Comparison, budget: profiles.Effort) {
+  contests = timed("contests", () => comparison.contests(budget))
+  contenders = timed("contenders", () => comparison.contenders(budget))
+  clear_leads = timed("clear leads", () => comparison.clear_leads())
+  Console.print("{contenders.size} contenders, {clear_leads.size} clear leads")
+
+  solvers = comparison.profiles.size
+  confirm(contests.size == solvers * (solvers - 1) / 2, "every pair has a contest")
+  confirm(
+    comparison.leaders_at(budget).all(leader => contenders.has(leader)),
+    "every leader is a contender",
+  )
+
+  for lead in clear_leads {
+    last = lead.last_clear else Int.max_value()
+    confirm(is_clear(comparison, lead.solver, lead.first_clear), "a lead is clear at its first")
+    confirm(is_clear(comparison, lead.solver, last), "a lead is clear at its last")
+    if lead.first_clear > 0 {
+      confirm(not is_clear(comparison, lead.solver, lead.first_clear - 1), "it isn't just before")
+    }
+
+    if last < Int.max_value() {
+      confirm(not is_clear(comparison, lead.solver, last + 1), "it isn't just after")
+    }
+  }
+}
+
+fn is_clear(comparison: profiles.Comparison, solver: Str, budget: profiles.Effort) -> Bool {
+  contests = comparison.contests(budget)
+  contests.count(contest => contest.clearly_ahead == solver) == comparison.profiles.size - 1
 }
 
 fn problems_numbered(count: Size) -> List<Problem> {
@@ -97,6 +159,10 @@ fn problems_numbered(count: Size) -> List<Problem> {
 fn main() {
   some_problems = problems_numbered(problem_count)
   check_study(some_problems, noisy_runs(some_problems), cutoff)
+
+  Console.print("Solvers that keep overtaking each other")
+  bounded = some_problems.map(problem => Problem { ..problem, best_known: 0.0, baseline: 10.0 })
+  check_luck(profiles.compare(bounded, overtaking_runs(bounded)), 45 * cutoff)
 
   many_problems = problems_numbered(10_000)
   check_study(many_problems, slowing_runs(many_problems), Int.max_value())
