@@ -7,12 +7,15 @@ part division
 part leads
 part proofs/comparison
 part proofs/complements
+part proofs/contests
 part proofs/division
 part proofs/leads
 
 import ./fractions { is_fraction, rounded, rounding_keeps_order }
 import ./greedy { Plan, Turn, effort_in }
-import ./margins { Margin, Strictness, default_strictness }
+import ./margins {
+  Margin, Strictness, a_margin_gives_the_verdict, default_strictness, is_clearly_ahead,
+}
 import ./profile { Profile, Standing, Tally, start_of }
 import ./races { Race }
 import ./refusals { Refusal, can_be_compared, check_goals, check_input, cover, have_own_names }
@@ -150,6 +153,10 @@ fn Comparison.target_count(self) -> Size { @profiles[0].trials.size }
 
 // One scale for all the solvers, so that their scores can be compared.
 fn Comparison.scale(self) -> Scale {
+  claim result.target.value() > 0
+    and result.whole.value() == result.target.value() * @target_count()
+  claim every profile in @profiles { is_unit_for(profile.trials, result.target.value()) }
+
   Scale(@profiles.flat_map(profile => profile.run_counts()), @target_count())
 }
 

@@ -23,14 +23,22 @@ pub fn Comparison.contests(
   budget: Effort,
   strictness: Strictness = default_strictness,
 ) -> List<Contest> {
+  claim every contest in result { @has_true_winner(contest, budget, strictness) }
+
   scale = @scale()
   standings = @profiles.map(profile => profile.standing_at(budget, scale))
 
   var contests = List<Contest>()
   for first, ours in standings {
+    invariant every done in contests { @has_true_winner(done, budget, strictness) }
+
     for second in first + 1..standings.size {
+      invariant every done in contests { @has_true_winner(done, budget, strictness) }
+
       theirs = standings[second]
       margin = Margin(ours.samples, theirs.samples, strictness)
+      proof the_verdict_is_true(self, standings, first, second, margin, scale, budget, strictness)
+      proof the_verdict_is_true(self, standings, second, first, margin, scale, budget, strictness)
       contests.push(Contest {
         first: @profiles[first].solver,
         second: @profiles[second].solver,
@@ -58,21 +66,31 @@ pub fn Comparison.contenders(
   budget: Effort,
   strictness: Strictness = default_strictness,
 ) -> List<Text> {
+  claim result == @contenders_among(@profiles, budget, strictness)
+
   scale = @scale()
   standings = @profiles.map(profile => profile.standing_at(budget, scale))
 
   var contenders = List<Text>()
-  for at, standing in standings {
-    if not standings.any(rival => is_clearly_ahead(rival, standing, strictness)) {
-      contenders.push(@profiles[at].solver)
+  for at, theirs in standings {
+    invariant contenders == @contenders_among(@profiles[..at], budget, strictness)
+
+    var is_beaten = false
+    for rival, ours in standings {
+      invariant is_beaten == @profiles[..rival].any(
+        profile => is_clearly_ahead(profile.trials, @profiles[at].trials, budget, strictness)
+      )
+
+      margin = Margin(ours.samples, theirs.samples, strictness)
+      proof the_verdict_is_true(self, standings, rival, at, margin, scale, budget, strictness)
+      is_beaten = margin.separates(ours.score, theirs.best_case)
+      if is_beaten { break }
     }
+
+    if not is_beaten { contenders.push(@profiles[at].solver) }
   }
 
   contenders
-}
-
-fn is_clearly_ahead(ours: Standing, theirs: Standing, strictness: Strictness) -> Bool {
-  Margin(ours.samples, theirs.samples, strictness).separates(ours.score, theirs.best_case)
 }
 
 fn Comparison.problems_won(
@@ -90,4 +108,43 @@ fn Comparison.problems_won(
   }
 
   problems
+}
+
+// The claims are written in terms of these definitions.
+
+pub spec fn Comparison.has_true_winner(
+  self,
+  contest: Contest,
+  budget: Int,
+  strictness: F64,
+) -> Bool {
+  opaque
+
+  any first in @profiles {
+    any second in @profiles {
+      contest.first == first.solver
+        and contest.second == second.solver
+        and first.solver < second.solver
+        and if is_clearly_ahead(first.trials, second.trials, budget, strictness) {
+          contest.clearly_ahead == first.solver
+        } else if is_clearly_ahead(second.trials, first.trials, budget, strictness) {
+          contest.clearly_ahead == second.solver
+        } else {
+          contest.clearly_ahead is none
+        }
+    }
+  }
+}
+
+pub spec fn Comparison.contenders_among(
+  self,
+  all: [Profile],
+  budget: Int,
+  strictness: F64,
+) -> [Text] {
+  all.filter(profile => not @is_beaten(profile, budget, strictness)).map(profile => profile.solver)
+}
+
+spec fn Comparison.is_beaten(self, profile: Profile, budget: Int, strictness: F64) -> Bool {
+  @profiles.any(rival => is_clearly_ahead(rival.trials, profile.trials, budget, strictness))
 }

@@ -3,10 +3,14 @@
 import big { Integer }
 
 // Stands for `digits` times ten to the `power`.
-internal type Numeral { digits: Integer, power: Int }
+internal type Numeral { pub readonly digits: Integer, pub readonly power: Int }
 
 // The shortest decimal that reads back as this float.
 internal fn Numeral.new(value: F64) -> Numeral {
+  claim value.decimal_digits() is some((places, exponent))
+    and result.digits.value() == places
+    and result.power == exponent
+
   (digits, power) = value.decimal_digits() else panic("only a finite float has digits")
   Numeral { digits: Integer.from_int(digits), power }
 }
@@ -26,6 +30,9 @@ internal fn Numeral.mul(self, other: Numeral) -> Numeral {
 
 // Returns a numerator and a denominator.
 internal fn Numeral.to_fraction(self) -> (Integer, Integer) {
+  claim result.0.value() == @digits.value() * big.power(10, max(@power, 0))
+  claim result.1.value() == big.power(10, max(-@power, 0))
+
   power = min(@power, 0)
   (@in_units_of(power), ten_to(-power))
 }

@@ -2,10 +2,14 @@
 //
 // A margin is a square root, so it's kept as its square, which is an exact fraction.
 
+part proofs/margins
+
 import big { Integer }
 import ./decimals { Numeral }
-import ./profile { Sample }
+import ./profile { Sample, Standing, counts_of, rows_of }
 import ./scores { Scale, Score }
+import ./shares { is_unit_for, product_of_runs, score_of }
+import ./trials { Trials }
 
 // How many standard errors make a margin.
 pub type Strictness = F64 where 1.0 <= it <= 10.0
@@ -22,24 +26,43 @@ type Term { weight: Integer, spread: Int }
 internal fn Margin.new(ours: [Sample], theirs: [Sample], strictness: Strictness) -> Margin {
   require ours.size == theirs.size
 
+  claim result.is_for(ours, theirs, strictness)
+
   (above, below) = Numeral(strictness).to_fraction()
   degrees = List.filled_by(ours.size, at => ours[at].runs + theirs[at].runs - 1)
   common = Scale(degrees, 1).target
-  multiple = common.mul(above).mul(above)
+  (multiple, divisor) = (common.mul(above).mul(above), common.mul(below).mul(below))
 
-  // With m and n runs, a problem's spread is divided by m * n * (m + n - 1).
+  spec decimal = as_decimal(strictness)
+  prove above.value() == decimal.above and below.value() == decimal.below and decimal.below > 0
+
   var terms = List<Term>(), total = scores.zero()
   for at, sample in ours {
+    invariant terms.size == at and total.value() == total_of(terms)
+    invariant every done, earlier in terms {
+      earlier.is_for(ours[done], theirs[done], decimal, divisor.value())
+    }
+
+    // With m and n runs, a spread is divided by m * n * (m + n - 1). The worths see to m * n.
     division = multiple.div_rem_floor(Integer.from_int(degrees[at]))
       else panic("two solvers have at least two runs")
 
     weight = sample.worth.mul(theirs[at].worth).mul(division.quotient)
     term = Term { weight, spread: spread_of(sample, theirs[at]) }
+    proof a_weight_is_exact(
+      sample.worth.value() * theirs[at].worth.value(),
+      common.value(),
+      degrees[at],
+      division.quotient.value(),
+      division.remainder.value(),
+      decimal,
+    )
+    prove term.is_for(sample, theirs[at], decimal, divisor.value())
     total = total.add(term.weight.mul_int(term.spread))
     terms.push(term)
   }
 
-  Margin { terms, total, divisor: common.mul(below).mul(below) }
+  Margin { terms, total, divisor }
 }
 
 // Moves one problem to another budget, at which the two solvers have these samples.
@@ -59,6 +82,8 @@ fn spread_of(ours: Sample, theirs: Sample) -> Int {
 
 // Whether the first score, less the second, is more than the margin.
 internal fn Margin.separates(self, higher: Score, lower: Score) -> Bool {
+  claim result == @is_passed_by(higher.value() - lower.value())
+
   if higher.compare(lower) <= 0 { return false }
   excess = higher.sub(lower)
   excess.mul(excess).mul(@divisor).compare(@total) > 0
@@ -70,4 +95,73 @@ internal fn Margin.share(self, scale: Scale) -> F64 {
     else panic("a margin is finite")
 
   square.sqrt()
+}
+
+// The claims are written in terms of these definitions.
+
+// Our share, less their best-case share, is more than the margin. Both sides are multiplied by the
+// number of targets, and squared.
+pub spec fn is_clearly_ahead(
+  ours: [Trials],
+  theirs: [Trials],
+  budget: Int,
+  strictness: F64,
+) -> Bool {
+  opaque
+
+  unit = product_of_runs(ours + theirs)
+  lead = score_of(ours, unit, budget, :recorded) - score_of(theirs, unit, budget, :best_case)
+  variance = sum_of(variances(rows_of(ours), rows_of(theirs), budget))
+  lead > 0
+    and is_above(
+      squared(Ratio { above: lead, below: unit }),
+      times(squared(as_decimal(strictness)), variance),
+    )
+}
+
+spec fn variances(ours: [[Trials]], theirs: [[Trials]], budget: Int) -> [Ratio] {
+  if ours.size != theirs.size { return [] }
+  range_list(0, ours.size)
+    .map(at => variance_of(counts_of(ours[at], budget), counts_of(theirs[at], budget)))
+}
+
+// The variance of the pooled counts, with m + n - 1 as its divisor, times 1/m + 1/n.
+spec fn variance_of(ours: [Int], theirs: [Int]) -> Ratio {
+  (m, n) = (ours.size, theirs.size)
+  pooled = ours + theirs
+  variance = Ratio {
+    above: deviations_of(pooled, m + n, pooled.sum()),
+    below: (m + n) * (m + n) * (m + n - 1),
+  }
+
+  times(variance, Ratio { above: m + n, below: m * n })
+}
+
+// The sum of the squares of the distances from `sum / size`, each multiplied by `size`.
+spec fn deviations_of(counts: [Int], size: Int, sum: Int) -> Int {
+  counts.sum(count => (size * count - sum) * (size * count - sum))
+}
+
+spec fn as_decimal(value: F64) -> Ratio {
+  (digits, power) = value.decimal_digits() else (0, 0)
+  Ratio { above: digits * big.power(10, max(power, 0)), below: big.power(10, max(-power, 0)) }
+}
+
+spec data Ratio { above: Int, below: Int }
+
+spec fn times(a: Ratio, b: Ratio) -> Ratio {
+  Ratio { above: a.above * b.above, below: a.below * b.below }
+}
+
+spec fn squared(ratio: Ratio) -> Ratio { times(ratio, ratio) }
+
+spec fn is_above(a: Ratio, b: Ratio) -> Bool { a.above * b.below > b.above * a.below }
+
+spec fn sum_of(all: [Ratio]) -> Ratio {
+  last = all.last() else return Ratio { above: 0, below: 1 }
+  others = sum_of(all[..all.size - 1])
+  Ratio {
+    above: others.above * last.below + last.above * others.below,
+    below: others.below * last.below,
+  }
 }

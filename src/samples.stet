@@ -10,7 +10,7 @@ internal data Sample {
   reached: Int,  // The sum of the runs' counts.
   squares: Int,  // The sum of those counts' squares.
   undecided: Int,
-}
+} where runs > 0
 
 internal fn Sample.score(self) -> Score { @worth.mul_int(@reached) }
 
@@ -24,6 +24,8 @@ internal data Standing {
 }
 
 internal fn Profile.standing_at(self, budget: Effort, scale: Scale) -> Standing {
+  claim if scale.target.value() > 0 { result.tells_of(@trials, scale.target.value(), budget) }
+
   Standing {
     score: scores.total(@scores_at(budget, scale)),
     best_case: scores.total(@best_case_scores_at(budget, scale)),
@@ -32,13 +34,18 @@ internal fn Profile.standing_at(self, budget: Effort, scale: Scale) -> Standing 
 }
 
 // The trials of each problem in turn.
-fn Profile.rows(self) -> List<[Trials]> { @trials.chunks_by(trials => trials.problem[..]) }
+fn Profile.rows(self) -> List<[Trials]> { @trials.chunks_by(problem_of) }
+
+fn problem_of(trials: Trials) -> Text { trials.problem }
 
 fn sample_of(row: [Trials], budget: Effort, scale: Scale) -> Sample {
+  claim if scale.target.value() > 0 { result.tells_of(row, scale.target.value(), budget) }
+
   counts = List.filled_by(row[0].outcomes.size, run => {
     row.count(trials => trials.outcomes[run] is :reached(effort) and effort <= budget)
   })
 
+  prove counts == counts_of(row, budget)
   Sample {
     runs: counts.size,
     worth: scale.worth(row[0]),
@@ -85,4 +92,33 @@ internal fn Standing.apply(edit self, change: Change) {
   } else {
     sample.undecided += 1
   }
+}
+
+// The claims are written in terms of these definitions.
+
+pub spec fn rows_of(all: [Trials]) -> [[Trials]] { all.chunks_by(problem_of) }
+
+// How many of a problem's targets each run has reached.
+pub spec fn counts_of(row: [Trials], budget: Int) -> [Int] {
+  first = row.first() else return []
+  range_list(0, first.outcomes.size).map(run => {
+    row.count(
+      trials => trials.outcomes.get(run) is some(outcome) and is_success_by(outcome, budget)
+    )
+  })
+}
+
+internal spec fn Sample.tells_of(self, row: [Trials], unit: Int, budget: Int) -> Bool {
+  counts = counts_of(row, budget)
+  @runs == counts.size
+    and @worth.value() == unit / @runs
+    and @reached == counts.sum()
+    and @squares == counts.sum(count => count * count)
+}
+
+internal spec fn Standing.tells_of(self, all: [Trials], unit: Int, budget: Int) -> Bool {
+  @score.value() == score_of(all, unit, budget, :recorded)
+    and @best_case.value() == score_of(all, unit, budget, :best_case)
+    and @samples.size == rows_of(all).size
+    and every at, row in rows_of(all) { @samples[at].tells_of(row, unit, budget) }
 }

@@ -97,7 +97,13 @@ pub proof fn equal_means_round_alike(
   rounding_keeps_order(other, other_unit * size, score, unit * size)
 }
 
-proof fn scores_are_in_proportion(all: [Trials], unit: Int, other: Int, budget: Int, view: View) {
+pub proof fn scores_are_in_proportion(
+  all: [Trials],
+  unit: Int,
+  other: Int,
+  budget: Int,
+  view: View,
+) {
   require is_unit_for(all, unit), is_unit_for(all, other)
 
   claim score_of(all, unit, budget, view) * other == score_of(all, other, budget, view) * unit
