@@ -18,11 +18,15 @@ pub fn Comparison.clear_leads(
   self,
   strictness: Strictness = default_strictness,
 ) -> List<ClearLead> {
+  claim every lead in result { @names_only_the_leader(lead) }
+
   if @profiles.size == 1 { return [] }
 
   leads = @leads()
   var race = Race(@profiles, @scale(), strictness), clear = List<ClearLead>()
   for at, lead in leads {
+    invariant every done in clear { @names_only_the_leader(done) }
+
     [solver] = lead.leaders else continue
     leader = @profiles.find_where(profile => profile.solver == solver)
       else panic("a leader is one of the solvers")
@@ -34,4 +38,15 @@ pub fn Comparison.clear_leads(
   }
 
   clear
+}
+
+// The claims are written in terms of these definitions.
+
+// Its solver is the sole leader at every budget from its start to its last, or from then on.
+pub spec fn Comparison.names_only_the_leader(self, lead: ClearLead) -> Bool {
+  opaque
+
+  last = lead.last_clear else Int.max_value()
+  lead.start <= lead.first_clear <= last
+    and every budget in lead.start..last + 1 { @leaders_by(budget) == [lead.solver] }
 }

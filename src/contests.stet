@@ -110,6 +110,54 @@ fn Comparison.problems_won(
   problems
 }
 
+// `ours` and `theirs` are how many runs might have reached each target, had none been cut off.
+pub proof fn no_ending_overturns_a_clear_win(
+  first: Profile,
+  ours: [Int],
+  second: Profile,
+  theirs: [Int],
+  budget: Effort,
+  strictness: Strictness,
+) {
+  require is_clearly_ahead(first.trials, second.trials, budget, strictness)
+  require could_succeed(first.trials, ours, budget), could_succeed(second.trials, theirs, budget)
+
+  spec unit = product_of_runs(first.trials + second.trials)
+
+  claim parts_of(first.trials, ours, unit).sum() > parts_of(second.trials, theirs, unit).sum()
+
+  product_is_a_unit(first.trials + second.trials)
+  an_ending_is_within_bounds(first.trials, ours, unit, budget)
+  an_ending_is_within_bounds(second.trials, theirs, unit, budget)
+}
+
+// Leaders go by rounded shares, so this leaves out one that only rounding has tied with another.
+pub proof fn a_leader_is_a_contender(
+  comparison: Comparison,
+  leader: Size,
+  budget: Effort,
+  strictness: Strictness,
+) {
+  require leader < comparison.profiles.size
+
+  spec profile = comparison.profiles[leader]
+
+  require comparison.leaders_by(budget).has(profile.solver)
+  require every rival in comparison.profiles {
+    rival.share_by(budget) != profile.share_by(budget)
+      or not is_exactly_ahead(rival, profile, budget)
+  }
+
+  claim comparison.contenders_among(comparison.profiles, budget, strictness).has(profile.solver)
+
+  prove comparison.is_ahead(profile, budget)
+  prove every rival in comparison.profiles {
+    not is_clearly_ahead(rival.trials, profile.trials, budget, strictness)
+  } by {
+    a_clear_winner_is_ahead(rival, profile, budget, strictness)
+  }
+}
+
 // The claims are written in terms of these definitions.
 
 pub spec fn Comparison.has_true_winner(
@@ -147,4 +195,9 @@ pub spec fn Comparison.contenders_among(
 
 spec fn Comparison.is_beaten(self, profile: Profile, budget: Int, strictness: F64) -> Bool {
   @profiles.any(rival => is_clearly_ahead(rival.trials, profile.trials, budget, strictness))
+}
+
+spec fn is_exactly_ahead(first: Profile, second: Profile, budget: Int) -> Bool {
+  unit = product_of_runs(first.trials + second.trials)
+  score_of(first.trials, unit, budget, :recorded) > score_of(second.trials, unit, budget, :recorded)
 }

@@ -50,8 +50,15 @@ internal fn Race.clear_span(
   start: Effort,
   end: Effort,
 ) -> (Effort, Effort)? {
+  require start <= end
+
+  claim if result is some((first, last)) { start <= first <= last <= end }
+
   var span: (Effort, Effort)? = none, budget = start
   loop {
+    invariant start <= budget <= end
+    invariant if span is some((first, last)) { start <= first <= last < budget }
+
     steady_until = min(@advance_to(budget), end)
     if @is_ahead_of_all(solver) { span = (span?.0 else budget, steady_until) }
     if steady_until == end { return span }
@@ -61,6 +68,8 @@ internal fn Race.clear_span(
 
 // Takes every step up to this budget, and returns the last budget before the next step.
 fn Race.advance_to(edit self, budget: Effort) -> Effort {
+  claim result >= budget
+
   while @taken < @steps.size {
     step = @steps[@taken]
     if step.change.budget > budget { return step.change.budget - 1 }

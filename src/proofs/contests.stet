@@ -1,4 +1,4 @@
-// Why a margin between two standings says who is clearly ahead.
+// Why a margin between two standings says who is clearly ahead, and what follows from that.
 
 part of comparison
 
@@ -31,4 +31,37 @@ proof fn the_verdict_is_true(
   a_margin_gives_the_verdict(
     margin, ours, our_trials, theirs, their_trials, unit, budget, strictness,
   )
+}
+
+proof fn an_ending_is_within_bounds(all: [Trials], counts: [Int], unit: Int, budget: Int) {
+  require is_unit_for(all, unit), could_succeed(all, counts, budget)
+
+  claim score_of(all, unit, budget, :recorded)
+    <= parts_of(all, counts, unit).sum()
+    <= score_of(all, unit, budget, :best_case)
+
+  bounds = bounds_of(all, unit, budget)
+  parts_are_within_bounds(all, counts, unit, budget)
+  prove bounds.least.sum() <= parts_of(all, counts, unit).sum() <= bounds.most.sum()
+}
+
+proof fn a_clear_winner_is_ahead(first: Profile, second: Profile, budget: Int, strictness: F64) {
+  require first.trials.size == second.trials.size
+
+  claim if is_clearly_ahead(first.trials, second.trials, budget, strictness) {
+    is_exactly_ahead(first, second, budget) and first.share_by(budget) >= second.share_by(budget)
+  }
+
+  unit = product_of_runs(first.trials + second.trials)
+  product_is_a_unit(first.trials + second.trials)
+  the_bounds_are_endings(second.trials, unit, budget)
+  an_ending_is_within_bounds(second.trials, credits(second.trials, budget, :recorded), unit, budget)
+  shares.any_unit_gives_the_share(first.trials, unit, budget, :recorded)
+  shares.any_unit_gives_the_share(second.trials, unit, budget, :recorded)
+  (ours, theirs) = (
+    score_of(first.trials, unit, budget, :recorded),
+    score_of(second.trials, unit, budget, :recorded),
+  )
+  whole = unit * first.trials.size
+  if ours > theirs { rounding_keeps_order(theirs, whole, ours, whole) }
 }
