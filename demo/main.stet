@@ -1,7 +1,7 @@
 // Compares three solvers on a delivery route, which should be short, and on a cargo, which should
 // be valuable. Effort is in seconds, and runs were stopped after 600.
 
-import profiles { Comparison, Effort, Ending, Point, Problem, Run }
+import profiles { Comparison, Effort, Ending, Point, Problem, Run, Strictness }
 import unicode
 
 const problems: List<Problem> = [
@@ -64,6 +64,32 @@ fn print_leads(comparison: Comparison) {
   }
 }
 
+fn print_clear_leads(comparison: Comparison, strictness: Strictness) {
+  Console.print("\nClear leads at a strictness of {strictness}")
+  leads = comparison.clear_leads(strictness)
+  if leads.is_empty() { Console.print("none, so any lead may be luck") }
+  for lead in leads {
+    until = lead.last_clear.map(budget => "to {budget} s") else "on"
+    Console.print("from {lead.start} s: {lead.solver}, clear from {lead.first_clear} s {until}")
+  }
+}
+
+fn print_contests(comparison: Comparison, budget: Effort, strictness: Strictness) {
+  Console.print("\nContests at {budget} s, at a strictness of {strictness}")
+  for contest in comparison.contests(budget, strictness) {
+    Console.print(
+      "{contest.first} less {contest.second}: {percent(contest.difference)}, "
+        + "with a margin of {percent(contest.margin)}, "
+        + "so {contest.clearly_ahead else "neither"} is clearly ahead"
+    )
+
+    for problem in contest.first_ahead_on { Console.print("  {contest.first} is on {problem}") }
+    for problem in contest.second_ahead_on { Console.print("  {contest.second} is on {problem}") }
+  }
+
+  Console.print("contenders: {comparison.contenders(budget, strictness).join(", ")}")
+}
+
 fn print_pairs(comparison: Comparison, budget: Effort) {
   Console.print("\nPairs at {budget} s")
   for pair in comparison.complements(budget) {
@@ -86,6 +112,12 @@ fn main() {
   print_targets(comparison)
   print_shares(comparison)
   print_leads(comparison)
+
+  // So few runs can't pass the usual strictness of 3. One of 1 lets much more luck through.
+  print_clear_leads(comparison, 3.0)
+  print_clear_leads(comparison, 1.0)
+  print_contests(comparison, 10, 1.0)
+
   print_pairs(comparison, 600)
   print_division(comparison, 400)
 }

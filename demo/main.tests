@@ -22,6 +22,20 @@ test "the demo prints its report" {
     from 120 s: anneal
     from 450 s: exact
 
+    Clear leads at a strictness of 3
+    none, so any lead may be luck
+
+    Clear leads at a strictness of 1
+    from 2 s: greedy, clear from 3 s to 39 s
+
+    Contests at 10 s, at a strictness of 1
+    anneal less exact: 0%, with a margin of 0%, so neither is clearly ahead
+    anneal less greedy: -50%, with a margin of 26%, so greedy is clearly ahead
+      greedy is on route
+      greedy is on cargo
+    exact less greedy: -50%, with a margin of 37%, so greedy is clearly ahead
+    contenders: greedy
+
     Pairs at 600 s
     anneal and greedy: 83%, a gain of 25%
     anneal and exact: 100%, a gain of 17%
