@@ -1,9 +1,9 @@
 # Notes
 
 ## Open questions
-- A clear lead has no last budget "if the solver is clearly ahead of them all at the largest budget".
-  If that solver also had an earlier clear lead, should that one have none either? We assume not: it
-  ended, so it keeps its last budget, and only the final lead can be without one.
+- A clear lead has no last budget "if the solver is clearly ahead of them all at the largest
+  budget". If that solver also had an earlier clear lead, should that one have none either? We
+  assume not: it ended, so it keeps its last budget, and only the final lead can be without one.
 
 ## Rules that must always hold
 1. A run that never reached a target stays in the denominator.

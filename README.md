@@ -1,8 +1,8 @@
 # profiles
 A Stet package that compares optimizers across problems and budgets. You give it repeated runs, each
 a history of effort spent and value reached. It derives quality targets for each problem, and tells
-you how often and how soon each solver reaches them, where the leader changes, which solvers
-complement each other, and how to divide a budget among them.
+you how often and how soon each solver reaches them, where the leader changes, which leads are more
+than luck, which solvers complement each other, and how to divide a budget among them.
 
 Add it to your project with `stet add PATH/TO/THIS/FOLDER lab/profiles`.
 
@@ -38,7 +38,7 @@ by running `quick` for 5. demo/main.stet prints a fuller report.
 
 ## What goes in
 - **Effort** is a whole number from 0, in any one unit, such as evaluations or milliseconds. Check a
-  number from outside with `Effort.of(n)`, and likewise `Gap.of` and `Finite.of`.
+  number from outside with `Effort.of(n)`, and likewise `Gap.of`, `Finite.of` and `Strictness.of`.
 - **A problem** minimizes unless it has `goal: :maximize`. If you give it a `best_known` that's worse
   than its `baseline` by that goal, the comparison is refused. Without both of those, a forgotten
   goal goes unnoticed.
@@ -64,6 +64,9 @@ by running `quick` for 5. demo/main.stet prints a fuller report.
 | `comparison.targets` | Each problem's targets, by its name |
 | `comparison.profiles`, `profile(solver)` | Each solver's Profile |
 | `comparison.leads()`, `leaders_at(budget)` | The budgets where the leaders change, and where cutoffs put a lead in doubt |
+| `comparison.contests(budget, strictness)` | For each pair of solvers, the difference in their shares, their margin, and which is clearly ahead, in all and on each problem alone |
+| `comparison.contenders(budget, strictness)` | The solvers that nobody is clearly ahead of |
+| `comparison.clear_leads(strictness)` | The leads whose sole leader is at some budget clearly ahead of every other solver, with the first and last such budgets |
 | `comparison.complements(budget)` | Pairs of solvers, by how much choosing between them for each target gains over the better one, and how much of that is sure despite cutoffs |
 | `comparison.divide(budget)` | Turns of effort, what's left unspent, and the expected share of the targets |
 | `comparison.only(problems)` | The same comparison, on some of its problems |
@@ -94,6 +97,30 @@ A typical study of 60,000 runs and 3 million points, with ten solvers and the de
 through every call in under a second. `divide` takes time in proportion to the successes times its
 greedy steps, which at worst is quadratic: 60,000 runs that each need a step of their own took 20
 seconds.
+
+## Telling a lead from luck
+A run's *score* is the part of its problem's targets that it has reached, or 0 if there are none.
+Runs are the independent samples, and attempts aren't. To get two solvers' *margin* at a budget,
+pool their m and n runs' scores on each problem, take the variance with m + n − 1 as its divisor,
+and multiply by 1/m + 1/n. Sum that over the problems, take the square root, divide by the number of
+problems, and multiply by the *strictness*. That's 3 unless you pass your own, from 1 to 10, and
+like a gap it's taken as its shortest decimal. Undecided attempts are misses in the margin.
+
+A solver is *clearly ahead* of another when its share, less the other's best-case share, is more
+than their margin. That's decided exactly, so go by a contest's `clearly_ahead`, and don't compare
+its rounded `difference` and `margin`. Of all the ways to deal two solvers' runs on each problem
+between them, keeping how many each has, at most one in the strictness squared puts either clearly
+ahead.
+
+A clear lead may lapse between its `first_clear` and its `last_clear`. It has no `last_clear` if it's
+still clear at the largest budget. With only one solver, there are no contests and no clear leads.
+
+Keep these limits in mind:
+- The margin is for one pair at one budget. Among many pairs, problems or budgets, luck will
+  sometimes pass it, and `clear_leads` looks at every budget.
+- A contender isn't shown to be as good as the leader, and more runs may separate them.
+- A pair's `gain` still includes luck, and so does its `sure_gain`. To see whether two solvers really
+  complement each other, look for problems in both `first_ahead_on` and `second_ahead_on`.
 
 ## What's proved
 The proofs cover the calls that return or are refused. They rely on the claims of Stet's own
@@ -130,6 +157,18 @@ libraries, including its big integers.
 - `leaders_at` names exactly the solvers whose share is above 0 and unbeaten.
 - `leads` names the same ones at every budget, and starts a new lead just where they change.
 
+**Clearly ahead**
+- A contest's `clearly_ahead` is just what the definition above gives, with no rounding. The
+  strictness is the decimal that Stet's library gives for it.
+- `contenders` names exactly the solvers that nobody is clearly ahead of, in byte order.
+- A solver that's clearly ahead has the larger exact share, however either's undecided attempts
+  might have ended, with the targets as they are.
+- A leader is a contender, unless another's exact share is larger and rounds to the same float. Even
+  then, leaving it out would take a margin below 2^-53, and so tens of millions of runs or targets.
+  That last step is an argument, and isn't proved.
+- A clear lead's solver is the sole leader at every budget from its start to its last, or from then
+  on if it has none. Finding the clear leads, and where they're clear, is only tested.
+
 **Pairs**
 - However a pair's undecided attempts might have ended, the gain that they'd give is never below its
   `sure_gain`, and one of those ways gives just that. It's worked out exactly, and only then rounded.
@@ -143,11 +182,16 @@ libraries, including its big integers.
 ## What's only tested
 These are tested by examples, and against a plain model on random studies. Those have up to three
 solvers and three problems, with the default gaps or others, and with targets that round. Divisions
-are also tried with five solvers and twelve problems, and with ties that floats would break.
+are also tried with five solvers and twelve problems, and with ties that floats would break. Margins
+are also tried with four solvers that overtake each other.
 - just where the baseline and the targets fall, and that removing invalid solutions never moves them
 - that a target is the number worked out by hand, which is also tried on floats of every size
 - the median and expected efforts
 - where a lead comes into doubt, and that a curve has no needless step
+- that each pair has one contest, their order, and a contest's `difference`, `margin` and problems
+- which leads are clear, and their starts and their first and last budgets
+- that luck seldom passes, by trying every deal of up to twelve runs
+- that the order of the runs changes no contest, contender or clear lead
 - that every pair is listed once, the pairs' `share` and `gain`, and their order by gain
 - that a division's turns are the greedy ones, at budgets from 0 up, with ties broken as NOTES.md
   says, and that what it leaves unspent would reach nothing more, unless it took a shortcut
