@@ -25,8 +25,6 @@ pub fn Comparison.clear_leads(
   leads = @leads()
   var race = Race(@profiles, @scale(), strictness), clear = List<ClearLead>()
   for at, lead in leads {
-    invariant every done in clear { @names_only_the_leader(done) }
-
     [solver] = lead.leaders else continue
     leader = @profiles.find_where(profile => profile.solver == solver)
       else panic("a leader is one of the solvers")

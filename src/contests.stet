@@ -33,8 +33,6 @@ pub fn Comparison.contests(
     invariant every done in contests { @has_true_winner(done, budget, strictness) }
 
     for second in first + 1..standings.size {
-      invariant every done in contests { @has_true_winner(done, budget, strictness) }
-
       theirs = standings[second]
       margin = Margin(ours.samples, theirs.samples, strictness)
       proof the_verdict_is_true(self, standings, first, second, margin, scale, budget, strictness)

@@ -56,7 +56,6 @@ internal fn Race.clear_span(
 
   var span: (Effort, Effort)? = none, budget = start
   loop {
-    invariant start <= budget <= end
     invariant if span is some((first, last)) { start <= first <= last < budget }
 
     steady_until = min(@advance_to(budget), end)

@@ -167,7 +167,7 @@ pub proof fn falling_short_costs_its_part(all: [Trials], at: Int, budget: Int) {
   unit = product_of_runs(all)
   product_is_a_unit(all)
   score_is_a_fraction(all.without(at), unit, budget, :recorded)
-  part_is_exact(all[at], unit, budget, :recorded)
+  part_is_exact(all[at], unit, budget, :recorded)  // This target adds just its successes' parts.
   (score, part) =
     (score_of(all, unit, budget, :recorded), part_of(all[at], unit, budget, :recorded))
 

@@ -242,7 +242,7 @@ proof fn the_lesser_excess_is_sure(first: [Trials], second: [Trials], budget: In
     budget,
   )
   a_gain_is_the_lesser_excess(our_bounds.least, their_bounds.most)
-  a_gain_is_the_lesser_excess(our_bounds.most, their_bounds.least)
+  a_gain_is_the_lesser_excess(our_bounds.most, their_bounds.least)  // The other way around.
 
   // It's the gain when one solver's undecided attempts all succeed, and the other's all miss.
   prove least == gain_of(our_bounds.least, their_bounds.most)

@@ -40,9 +40,7 @@ proof fn an_ending_is_within_bounds(all: [Trials], counts: [Int], unit: Int, bud
     <= parts_of(all, counts, unit).sum()
     <= score_of(all, unit, budget, :best_case)
 
-  bounds = bounds_of(all, unit, budget)
   parts_are_within_bounds(all, counts, unit, budget)
-  prove bounds.least.sum() <= parts_of(all, counts, unit).sum() <= bounds.most.sum()
 }
 
 proof fn a_clear_winner_is_ahead(first: Profile, second: Profile, budget: Int, strictness: F64) {
@@ -54,7 +52,6 @@ proof fn a_clear_winner_is_ahead(first: Profile, second: Profile, budget: Int, s
 
   unit = product_of_runs(first.trials + second.trials)
   product_is_a_unit(first.trials + second.trials)
-  the_bounds_are_endings(second.trials, unit, budget)
   an_ending_is_within_bounds(second.trials, credits(second.trials, budget, :recorded), unit, budget)
   shares.any_unit_gives_the_share(first.trials, unit, budget, :recorded)
   shares.any_unit_gives_the_share(second.trials, unit, budget, :recorded)

@@ -41,9 +41,7 @@ proof fn a_weight_is_exact(
     == worths * squared(strictness).above * (common * strictness.below * strictness.below)
 
   exact = common / degrees * strictness.above * strictness.above
-  prove exact * degrees == quotient * degrees + remainder
   prove exact == quotient
-  prove remainder == 0
 }
 
 proof fn deviations_expand(counts: [Int], size: Int, sum: Int) {
@@ -67,10 +65,6 @@ proof fn a_variance_is_a_spread(ours: [Int], theirs: [Int], spread: Int) {
   claim variance.below == size * size * (size - 1) * ours.size * theirs.size
 
   deviations_expand(ours + theirs, size, sum)
-  prove (ours + theirs).sum() == sum
-  prove (ours + theirs).sum(count => count * count)
-    == ours.sum(count => count * count) + theirs.sum(count => count * count)
-  prove deviations_of(ours + theirs, size, sum) == size * spread
 }
 
 // A whole number stands for a ratio, multiplied by a factor.
@@ -154,8 +148,6 @@ proof fn a_weighted_spread_stands_for_a_variance(
 
   claim stands_for(weight * spread, variance, factor)
 
-  prove variance.below > 0
-
   equals_have_equal_products(
     variance.above,
     (m + n) * (m + n) * spread,
@@ -209,10 +201,8 @@ proof fn any_unit_gives_the_verdict(
   claim (lead * lead * divisor > total)
     == is_above(squared(Ratio { above: other_lead, below: other_unit }), limit)
 
-  prove limit.below > 0
   prove total * limit.below == limit.above * unit * unit * divisor
   scaling_keeps_order(lead * lead * divisor, total, limit.below)
-  scaling_keeps_order(lead * lead * limit.below, limit.above * unit * unit, divisor)
   scaling_keeps_order(lead * lead * limit.below, limit.above * unit * unit, other_unit * other_unit)
   scaling_keeps_order(
     other_lead * other_lead * limit.below,
