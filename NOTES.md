@@ -1,9 +1,10 @@
 # Notes
 
 ## Open questions
-- A clear lead has no last budget "if the solver is clearly ahead of them all at the largest
-  budget". If that solver also had an earlier clear lead, should that one have none either? We
-  assume not: it ended, so it keeps its last budget, and only the final lead can be without one.
+- What should a division do with a budget that's below its minimum turn? No lengthened step fits,
+  so the ticket's words give no turns and a share of 0, which breaks rule 7 if a solver reaches
+  something within that budget. We keep the rule: the solver with the largest share, or the first of
+  those, has the whole budget in one short turn. It's paused for nobody, so rule 15 holds too.
 
 ## Rules that must always hold
 1. A run that never reached a target stays in the denominator.
@@ -25,6 +26,8 @@
     given budget.
 14. Rounding never decides who is clearly ahead, and the order of the runs never changes a contest,
     the contenders or a clear lead.
+15. No solver is paused for another before its turn has lasted the minimum.
+16. With a minimum turn of 0, a division is the same as with none.
 
 ## Other rules
 - A run that crashed keeps what it found first. A user who doesn't trust those solutions can mark
@@ -53,10 +56,11 @@
 - Solvers tie when their exact shares round to the same float. Nobody leads while every share is 0.
 - Of pairs with the same gain, the one with the larger share comes first, whatever their sure gains.
 - The median effort is over all runs, so there's none if fewer than half reached the target.
-- A division never takes a solver past its last recorded success. A turn of 0 effort means that the
-  solver's starting point already reaches a target.
+- A division takes a solver past its last recorded success only to lengthen a turn that's below the
+  minimum. A turn of 0 effort means that the solver's starting point already reaches a target.
 - A division takes a shortcut only if that beats the plain greedy turns. Of equally good shortcuts
   it takes the earliest, then the first solver's, and then the shortest.
+- Only the final lead can be clear with no last budget. The same solver's earlier ones keep theirs.
 - The largest budget is the largest Int, so a lead that a rival's cutoffs later make unclear has a
   last budget, even if no run went on that long.
 - A problem with no targets adds nothing to a margin, but it counts among the problems. A run on it
