@@ -1,6 +1,6 @@
 import profiles { ClearLead, Effort, Run, Strictness }
 import ./helpers {
-  against_stopped_runs, compare_on_zero, opposite_runs, overtaking_runs, ten_runs,
+  against_stopped_runs, compare_on_zero, falling_short, opposite_runs, overtaking_runs, ten_runs,
   three_solvers_runs,
 }
 
@@ -67,6 +67,18 @@ test "a solver's earlier clear lead keeps its last budget" {
     + ten_runs("b", "q")
 
   expect clear_leads_of(runs) == [lead("a", 5, 5, 9), lead("a", 20, 20, none)]
+}
+
+test "only the final lead is without a last budget, after another solver's in between" {
+  runs = ten_runs("a", "p", [(10, 5)])
+    + ten_runs("a", "q", [(10, 20)])
+    + ten_runs("a", "r", [(10, 20)])
+    + ten_runs("b", "p", [(10, 10)])
+    + ten_runs("b", "q", [(10, 10)])
+    + List.filled(10, falling_short("b", "r", spent: 100))
+
+  expect clear_leads_of(runs)
+    == [lead("a", 5, 5, 9), lead("b", 10, 10, 19), lead("a", 20, 20, none)]
 }
 
 test "a lead can be clear at the least budget, or only at the largest" {
