@@ -17,21 +17,27 @@ pub fn Division.effort_for(self, solver: Str) -> Effort? {
 }
 
 // Divides the effort that's available for one problem, for use on problems like those compared.
-pub fn Comparison.divide(self, budget: Effort) -> Division {
+// Each turn lasts at least `minimum_turn`, or else takes the whole budget.
+pub fn Comparison.divide(self, budget: Effort, minimum_turn: Effort = 0) -> Division {
   claim result.turns.sum(turn => turn.effort) + result.unspent == budget
   claim result.share == joint_share_of(@profiles, result.turns)
   claim every profile in @profiles { result.share >= profile.share_by(budget) }
 
-  var mixed = Plan(@profiles, @target_count(), budget)
+  var mixed = Plan(@profiles, @target_count(), budget, minimum_turn)
   mixed.fill()
   greedy = @division_of(mixed)
   shares = @profiles.map(profile => profile.tally(budget).share)
   best = shares.find_max_by(share => share) else panic("a comparison has a solver")
   if greedy.share >= shares[best] { return greedy }
 
-  // The plan compares floats, so it can miss that a solver does very slightly better alone.
-  var alone = Plan(@profiles, @target_count(), budget)
-  if @profiles[best].last_success_by(budget) is some(effort) { alone.give(best, effort) }
+  // The plan compares floats, so it can miss that a solver does very slightly better alone. It also
+  // has no turns if the budget is below the minimum, though a solver alone is paused for nobody.
+  shortest = min(minimum_turn, budget)
+  var alone = Plan(@profiles, @target_count(), budget, shortest)
+  if @profiles[best].last_success_by(budget) is some(effort) {
+    alone.give(best, max(effort, shortest))
+  }
+
   division = @division_of(alone)
   proof joining_others_never_shares_less(@profiles, division.turns, best)
   proof covering_its_successes_keeps_the_share(

@@ -11,6 +11,7 @@ pub data Turn { solver: Text, effort: Effort }
 
 internal type Plan {
   pub readonly budget: Effort,
+  pub readonly minimum_turn: Effort,
   pub readonly turns: List<Turn>,
   pub readonly unspent: Effort,
   runners: List<Runner>,
@@ -30,7 +31,7 @@ type Runner {
 
 type Success { effort: Effort, target: Size }
 
-// A possible next turn, and how many new targets it's expected to reach.
+// A possible next step, and how many new targets it's expected to reach.
 type Offer { solver: Size, effort: Effort, gain: F64 }
 
 // Of the offers that a plan can afford, the one with the best rate and the one with the most gain.
@@ -39,13 +40,19 @@ type Offers { fastest: Offer, largest: Offer }
 // The first `kept` of the fastest offers and then `last`, with the gain from them all.
 type Shortcut { kept: Size, last: Offer, gain: F64 }
 
-internal fn Plan.new(profiles: [Profile], target_count: Size, budget: Effort) -> Plan {
+internal fn Plan.new(
+  profiles: [Profile],
+  target_count: Size,
+  budget: Effort,
+  minimum_turn: Effort,
+) -> Plan {
   claim result.budget == budget and result.unspent == budget
   claim result.runners.size == profiles.size
   claim every solver, profile in profiles { result.runners[solver].solver == profile.solver }
 
   Plan {
     budget,
+    minimum_turn,
     turns: [],
     unspent: budget,
     runners: profiles.map(profile => Runner(profile)),
@@ -118,7 +125,12 @@ internal fn Plan.give(edit self, solver: Size, effort: Effort) {
   }
 }
 
-// Tries every length of turn, since a slow start can hide the best rate. Returns none if nothing
+// A step that only carries on the turn under way can be any length.
+fn Plan.shortest_step(self, solver: Str) -> Effort {
+  if @turns.last()?.solver == solver { 0 } else { @minimum_turn }
+}
+
+// Tries every length of step, since a slow start can hide the best rate. Returns none if nothing
 // that's affordable would reach another target.
 fn Plan.offers(self) -> Offers? {
   claim if result is some(offers) {
@@ -131,9 +143,11 @@ fn Plan.offers(self) -> Offers? {
 
   var fastest: Offer? = none, largest: Offer? = none
   for solver, runner in @runners {
+    shortest = @shortest_step(runner.solver)
     var gain = 0.0
     for success in runner.successes[runner.passed..] {
-      effort = success.effort - runner.given
+      // Successes within the shortest step all cost the same, so the last one's offer is the best.
+      effort = max(success.effort - runner.given, shortest)
       if effort > @unspent { break }
       gain += @miss_chances[success.target] / F64(runner.pending[success.target])
       offer = Offer { solver, effort, gain }

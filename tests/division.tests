@@ -1,8 +1,6 @@
-import profiles { Division, Effort }
-import ./helpers { across, compare_on_best, compare_on_zero, falling_short, run_of, solving }
-
-fn turns_of(division: Division) -> List<(Text, Effort)> {
-  division.turns.map(turn => (turn.solver, turn.effort))
+import profiles { Effort }
+import ./helpers {
+  across, compare_on_best, compare_on_zero, falling_short, run_of, solving, turns_of,
 }
 
 test "effort goes first where it reaches the most for the least, and a solver can be resumed" {
@@ -101,6 +99,7 @@ test "a solver that's better alone by less than the margin for ties still gets t
     + succeeding("b", "q", 0, 1)
 
   expect turns_of(compare_on_best(runs).divide(5)) == [("b", 5)]
+  expect turns_of(compare_on_best(runs).divide(9, minimum_turn: 7)) == [("b", 7)]
 }
 
 test "of two best single solvers, the first name goes first" {

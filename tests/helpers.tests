@@ -1,9 +1,13 @@
-import profiles { Effort, Ending, Point, Problem, Run }
+import profiles { Division, Effort, Ending, Point, Problem, Run }
 import ./model { Study }
 
 pub fn compared(study: Study) -> profiles.Comparison {
   gaps = study.own_gaps else return profiles.compare(study.problems, study.runs)
   profiles.compare(study.problems, study.runs, gaps)
+}
+
+pub fn turns_of(division: Division) -> List<(Text, Effort)> {
+  division.turns.map(turn => (turn.solver, turn.effort))
 }
 
 pub fn problems_named(names: [Str]) -> List<Problem> { names.map(name => Problem { name }) }
