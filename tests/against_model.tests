@@ -1,7 +1,7 @@
-import profiles { Pair, Tally }
+import profiles { Division, Pair, Tally }
 import ./helpers { compared }
 import ./model { Study, Target, has_reached, is_undecided }
-import ./studies { horizon, lumpy_study_from, study_from, tied_study_from }
+import ./studies { horizon, lumpy_study_from, racing_study_from, study_from, tied_study_from }
 
 fn tally_of(study: Study, targets: [Target], solver: Str, budget: profiles.Effort) -> Tally {
   var attempts = 0, reached = 0, undecided = 0, score = 0, open_score = 0
@@ -239,6 +239,51 @@ test "more budget never gives a division a smaller share" (seeds: [u64; 10]) {
     for study in [study_from(seed), lumpy_study_from(seed)] {
       comparison = compared(study)
       expect List.filled_by(3 * horizon, budget => comparison.divide(budget).share).is_sorted()
+    }
+  }
+}
+
+// Some are past every success, so that no turn can stop short of the horizon.
+fn minimum_from(seed: u64) -> profiles.Effort { 1 + Int(seed % (horizon + 2)) }
+
+test "a division with a minimum turn has the model's turns, at every budget" (seed: u64) {
+  minimum = minimum_from(seed)
+  for study in [study_from(seed), lumpy_study_from(seed)] {
+    targets = study.targets()
+    comparison = compared(study)
+    for budget in 0..=3 * horizon {
+      expect comparison.divide(budget, minimum) == study.divide(targets, budget, horizon, minimum)
+    }
+  }
+}
+
+test "rounding never chooses between equally good plans of lengthened steps" (seed: u64) {
+  study = tied_study_from(seed)
+  targets = study.targets()
+  comparison = compared(study)
+  for minimum in [2, horizon / 2, horizon] {
+    for budget in [horizon, horizon + minimum] {
+      expect comparison.divide(budget, minimum) == study.divide(targets, budget, horizon, minimum)
+    }
+  }
+}
+
+test "at any minimum, nobody is paused early, and the other rules of a division hold" (seed: u64) {
+  for study in [study_from(seed), lumpy_study_from(seed), racing_study_from(seed)] {
+    comparison = compared(study)
+    for minimum in 0..=horizon + 1 {
+      var last_share = 0.0
+      for budget in 0..=3 * horizon {
+        Division { turns, unspent, share } = comparison.divide(budget, minimum)
+        for at in 1..turns.size {
+          expect turns[at - 1].effort >= minimum and turns[at - 1].solver != turns[at].solver
+        }
+
+        expect turns.sum(turn => turn.effort) + unspent == budget
+        expect comparison.profiles.all(profile => share >= profile.tally(budget).share)
+        expect share >= last_share
+        last_share = share
+      }
     }
   }
 }

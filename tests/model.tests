@@ -178,8 +178,12 @@ type Divider {
   solvers: List<Text>,
   scores: List<List<List<Int>>>,  // By solver, then budget, then target.
   efforts: List<Int?>,
+  minimum_turn: Effort,
   division: Division,
 }
+
+// Nothing more is reached past this effort.
+fn Divider.horizon(self) -> Int { @scores[0].size - 1 }
 
 // The joint score with one solver taken this much further.
 fn Divider.score_with(self, solver: Int, extra: Int?) -> Int {
@@ -190,7 +194,7 @@ fn Divider.score_with(self, solver: Int, extra: Int?) -> Int {
   for target in 0..@scores[0][0].size {
     var missed = 1
     for at, effort in efforts {
-      missed *= parts - (effort.map(given => @scores[at][given][target]) else 0)
+      missed *= parts - (effort.map(given => @scores[at][min(given, @horizon())][target]) else 0)
     }
 
     score += parts.pow(efforts.size) - missed
@@ -201,8 +205,15 @@ fn Divider.score_with(self, solver: Int, extra: Int?) -> Int {
 
 fn Divider.score(self) -> Int { @score_with(0, none) }
 
-fn Divider.most_for(self, solver: Int) -> Int {
-  min(@division.unspent, @scores[solver].size - 1 - (@efforts[solver] else 0))
+// The full lengths of the steps that fit, from shortest to longest.
+fn Divider.steps_for(self, solver: Int) -> List<Effort> {
+  starts_a_turn = @division.turns.last()?.solver != @solvers[solver]
+  var steps = List<Effort>()
+  for extra in 0..=@horizon() - (@efforts[solver] else 0) {
+    steps.push_unique(if starts_a_turn and extra < @minimum_turn { @minimum_turn } else { extra })
+  }
+
+  steps.filter(step => step <= @division.unspent)
 }
 
 fn Divider.after(take self, solver: Int, effort: Effort) -> Divider {
@@ -222,7 +233,7 @@ fn Divider.after_fastest_turn(self) -> Divider? {
   before = @score()
   var chosen = 0, effort = 1, gain = 0
   for solver in 0..@solvers.size {
-    for extra in 0..=@most_for(solver) {
+    for extra in @steps_for(solver) {
       its_gain = @score_with(solver, extra) - before
       if (its_gain * effort, its_gain) > (gain * extra, gain) {
         chosen = solver
@@ -237,12 +248,14 @@ fn Divider.after_fastest_turn(self) -> Divider? {
 
 // The next turn has the largest gain, then the first name, then the least effort.
 fn Divider.after_largest_turn(self) -> Divider {
-  var chosen = 0, effort = 0
+  var chosen = 0, effort = 0, score = @score()
   for solver in 0..@solvers.size {
-    for extra in 0..=@most_for(solver) {
-      if @score_with(solver, extra) > @score_with(chosen, effort) {
+    for extra in @steps_for(solver) {
+      its_score = @score_with(solver, extra)
+      if its_score > score {
         chosen = solver
         effort = extra
+        score = its_score
       }
     }
   }
@@ -256,6 +269,7 @@ pub fn Study.divide(
   targets: [Target],
   budget: Effort,
   horizon: Int,
+  minimum_turn: Effort = 0,
   takes_shortcuts: Bool = true,
 ) -> Division {
   scores = @solvers.map(solver => List.filled_by(horizon + 1, effort => {
@@ -266,9 +280,11 @@ pub fn Study.divide(
     solvers: @solvers,
     scores,
     efforts: @solvers.map(_ => none),
+    minimum_turn,
     division: Division { turns: [], unspent: budget, share: 0.0 },
   }
 
+  alone = List.filled_by(@solvers.size, solver => divider.after(solver, budget))
   var shortcuts = List<Divider>()
   while divider.after_fastest_turn() is some(next) {
     shortcuts.push(divider.after_largest_turn())
@@ -277,6 +293,11 @@ pub fn Study.divide(
 
   for shortcut in shortcuts {
     if takes_shortcuts and shortcut.score() > divider.score() { divider = shortcut }
+  }
+
+  // Even where no step fits, it mustn't do worse than giving the whole budget to one solver.
+  for whole in alone {
+    if budget < minimum_turn and whole.score() > divider.score() { divider = whole }
   }
 
   share = F64(divider.score()) / F64(parts.pow(@solvers.size) * targets.size)
