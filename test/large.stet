@@ -117,7 +117,24 @@ fn check_study(problems: [Problem], runs: [Run], budget: profiles.Effort) {
     "the efforts add up",
   )
 
+  check_minimum_turns(comparison, budget)
   check_luck(comparison, budget)
+}
+
+fn check_minimum_turns(comparison: profiles.Comparison, budget: profiles.Effort) {
+  for minimum in [1000, 100_000, Int.max_value()] {
+    division = timed("divide with a minimum of {minimum}", () => comparison.divide(budget, minimum))
+    Console.print("{division.turns.size} turns")
+    confirm(
+      division.turns.all(turn => turn.effort >= min(minimum, budget)),
+      "each turn lasts the minimum, or the whole budget",
+    )
+
+    confirm(
+      comparison.profiles.all(profile => division.share >= profile.tally(budget).share),
+      "a division with a minimum matches any one solver",
+    )
+  }
 }
 
 fn check_luck(comparison: profiles.Comparison, budget: profiles.Effort) {
