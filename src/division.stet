@@ -22,6 +22,10 @@ pub fn Comparison.divide(self, budget: Effort, minimum_turn: Effort = 0) -> Divi
   claim result.turns.sum(turn => turn.effort) + result.unspent == budget
   claim result.share == joint_share_of(@profiles, result.turns)
   claim every profile in @profiles { result.share >= profile.share_by(budget) }
+  claim every turn in result.turns { turn.effort >= min(minimum_turn, budget) }
+
+  // Whatever the budget, nobody is paused for another before the minimum.
+  claim every at in 1..result.turns.size { result.turns[at - 1].effort >= minimum_turn }
 
   var mixed = Plan(@profiles, @target_count(), budget, minimum_turn)
   mixed.fill()

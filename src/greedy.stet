@@ -18,6 +18,7 @@ internal type Plan {
   miss_chances: List<F64>,  // For each target, the chance that no solver has reached it yet.
 }
   claim @turns.sum(turn => turn.effort) + @unspent == @budget
+  claim every turn in @turns { turn.effort >= @minimum_turn }
 
 // How far the plan has taken one solver.
 type Runner {
@@ -47,6 +48,7 @@ internal fn Plan.new(
   minimum_turn: Effort,
 ) -> Plan {
   claim result.budget == budget and result.unspent == budget
+  claim result.minimum_turn == minimum_turn and result.turns.is_empty()
   claim result.runners.size == profiles.size
   claim every solver, profile in profiles { result.runners[solver].solver == profile.solver }
 
@@ -66,6 +68,8 @@ internal fn Plan.fill(edit self) {
   chosen = @chosen_offers()
   for at, offer in chosen {
     invariant effort_of(chosen[at..]) <= @unspent
+    invariant @has_the_solvers_of(old self)
+    invariant @turns.last()?.solver == (old self).running_after(chosen[..at])
 
     @give(offer.solver, offer.effort)
   }
@@ -78,6 +82,7 @@ internal fn Plan.fill(edit self) {
 // leaves less, and so reach fewer targets in all.
 fn Plan.chosen_offers(self) -> List<Offer> {
   claim effort_of(result) <= @unspent
+  claim @are_long_enough(result)
 
   var trial = copy self, taken = List<Offer>(), gain = 0.0, shortcut: Shortcut? = none
   while trial.offers() is some(offers) {
@@ -87,10 +92,16 @@ fn Plan.chosen_offers(self) -> List<Offer> {
       found.kept <= taken.size and effort_of(taken[..found.kept]) + found.last.effort <= @unspent
     }
 
+    invariant trial.has_the_solvers_of(self) and trial.turns.last()?.solver == @running_after(taken)
+    invariant @are_long_enough(taken)
+    invariant if shortcut is some(found) { @may_follow(taken[..found.kept], found.last) }
+
     ending = Shortcut { kept: taken.size, last: offers.largest, gain: gain + offers.largest.gain }
     if exceeds(ending.gain, shortcut?.gain else 0.0) { shortcut = ending }
 
+    spec left = trial.successes_left()
     trial.give(offers.fastest.solver, offers.fastest.effort)
+    prove 0 <= trial.successes_left() < left
     taken.push(offers.fastest)
     gain += offers.fastest.gain
   }
@@ -105,6 +116,10 @@ fn Plan.chosen_offers(self) -> List<Offer> {
 
 internal fn Plan.give(edit self, solver: Size, effort: Effort) {
   proved require effort <= @unspent
+  proved require effort >= @minimum_turn or @is_running(solver)
+
+  claim @is_running(solver) and @has_the_solvers_of(old self)
+  claim @turns.size <= old @turns.size + 1
 
   claim if solver < (old self).runners.size {
     effort_in(@turns, (old self).runners[solver].solver) >= effort
@@ -139,6 +154,10 @@ fn Plan.offers(self) -> Offers? {
 
   claim if result is some(offers) {
     @passes_a_success(offers.fastest.solver, offers.fastest.effort)
+  }
+
+  claim if result is some(offers) {
+    @may_follow([], offers.fastest) and @may_follow([], offers.largest)
   }
 
   var fastest: Offer? = none, largest: Offer? = none
@@ -197,6 +216,29 @@ fn Runner.advance(edit self, effort: Effort, edit miss_chances: List<F64>) {
 // The claims are written in terms of these definitions.
 
 spec fn effort_of(offers: [Offer]) -> Int { offers.sum(offer => offer.effort) }
+
+spec fn Plan.has_the_solvers_of(self, other: Plan) -> Bool {
+  @runners.size == other.runners.size
+    and every at, runner in @runners { runner.solver == other.runners[at].solver }
+}
+
+spec fn Plan.is_running(self, solver: Int) -> Bool {
+  @turns.last()?.solver == @runners.get(solver)?.solver
+}
+
+// Whose turn would be under way, if the plan took these steps next.
+spec fn Plan.running_after(self, steps: [Offer]) -> Text? {
+  last = steps.last() else return @turns.last()?.solver
+  @runners.get(last.solver)?.solver
+}
+
+spec fn Plan.may_follow(self, steps: [Offer], next: Offer) -> Bool {
+  next.effort >= @minimum_turn or @running_after(steps) == @runners.get(next.solver)?.solver
+}
+
+spec fn Plan.are_long_enough(self, steps: [Offer]) -> Bool {
+  every at, step in steps { @may_follow(steps[..at], step) }
+}
 
 spec fn Plan.successes_left(self) -> Int {
   @runners.sum(runner => runner.successes.size - runner.passed)
