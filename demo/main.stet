@@ -99,10 +99,12 @@ fn print_pairs(comparison: Comparison, budget: Effort) {
   }
 }
 
-fn print_division(comparison: Comparison, budget: Effort) {
-  division = comparison.divide(budget)
+fn print_division(comparison: Comparison, budget: Effort, minimum_turn: Effort = 0) {
+  division = comparison.divide(budget, minimum_turn)
+  limit = if minimum_turn > 0 { " into turns of at least {minimum_turn} s" } else { "" }
   Console.print(
-    "\nDividing {budget} s reaches {percent(division.share)}, and leaves {division.unspent} s"
+    "\nDividing {budget} s{limit} reaches {percent(division.share)}, "
+      + "and leaves {division.unspent} s"
   )
   for turn in division.turns { Console.print("run {turn.solver} for {turn.effort} s") }
 }
@@ -120,4 +122,5 @@ fn main() {
 
   print_pairs(comparison, 600)
   print_division(comparison, 400)
+  print_division(comparison, 400, minimum_turn: 30)
 }

@@ -46,5 +46,10 @@ test "the demo prints its report" {
     run anneal for 120 s
     run exact for 200 s
 
+    Dividing 400 s into turns of at least 30 s reaches 100%, and leaves 50 s
+    run greedy for 30 s
+    run anneal for 120 s
+    run exact for 200 s
+
     """
 }
