@@ -68,7 +68,7 @@ by running `quick` for 5. demo/main.stet prints a fuller report.
 | `comparison.contenders(budget, strictness)` | The solvers that nobody is clearly ahead of |
 | `comparison.clear_leads(strictness)` | The leads whose sole leader is at some budget clearly ahead of every other solver, with the first and last such budgets |
 | `comparison.complements(budget)` | Pairs of solvers, by how much choosing between them for each target gains over the better one, and how much of that is sure despite cutoffs |
-| `comparison.divide(budget)` | Turns of effort, what's left unspent, and the expected share of the targets |
+| `comparison.divide(budget, minimum_turn)` | Turns of effort, what's left unspent, and the expected share of the targets |
 | `comparison.only(problems)` | The same comparison, on some of its problems |
 | `profile.tally(budget)` | The attempts, how many were reached or are undecided, and the share |
 | `profile.curve()` | The tally at each budget where it changes |
@@ -86,17 +86,29 @@ have done just the same had they run on. A pair's `sure_gain` is the least that 
 however their undecided attempts had ended, with the targets as they are. If neither has any, it
 equals the gain. Pairs are ordered by their gain, so look at both.
 
-A division keeps giving the next turn to the solver that adds the most share for its effort. Cheap
-turns can leave too little for a large one, so where it does better, it takes a *shortcut*: it stops
-early, and ends with the one turn that adds the most share. What a shortcut leaves stays unspent.
+A division keeps giving the next step to the solver that adds the most share for its effort. Cheap
+steps can leave too little for a large one, so where it does better, it takes a *shortcut*: it stops
+early, and ends with the one step that adds the most share. What a shortcut leaves stays unspent.
 A division assumes that each solver runs once, can be paused and resumed, and is independent of the
 others. It's a heuristic, and its share is measured on the runs that it was fitted to, so expect less
 on new problems.
 
+A *turn* is all that one solver runs before another takes over. Switching isn't free, so you can pass
+a *minimum turn*, as in `divide(60_000, minimum_turn: 1000)`. It's an effort, and it's 0 unless you
+give one. Each step takes a solver to one of its recorded successes. If it starts a new turn and is
+shorter than the minimum, it's lengthened to the minimum, even if it's the first or a shortcut. A
+step that carries on the turn under way can be any length. Steps are chosen at their full lengths: a
+lengthened one costs all of its effort, gains all that the solver reaches in it, and isn't taken if
+it doesn't fit or would reach nothing more. So a turn may run past a solver's last recorded success,
+or past a cutoff, and the share is that of the turns as they're given.
+
+A division never does worse than one solver alone. So if the budget itself is below the minimum, the
+solver with the largest share has it all in one short turn, unless nobody would reach anything.
+
 A typical study of 60,000 runs and 3 million points, with ten solvers and the default gaps, goes
 through every call in under a second. `divide` takes time in proportion to the successes times its
-greedy steps, which at worst is quadratic: 60,000 runs that each need a step of their own took 20
-seconds.
+greedy steps, with or without a minimum turn. At worst that's quadratic: 60,000 runs that each need a
+step of their own took 20 seconds.
 
 ## Telling a lead from luck
 A run's *score* is the part of its problem's targets that it has reached, or 0 if there are none.
@@ -177,6 +189,8 @@ libraries, including its big integers.
 - A division's turns and its unspent effort add up to the budget, and none of them is negative.
 - Its share is the one that its turns would give if the solvers were independent, and it's never
   below the share of any one solver that's given the whole budget.
+- No solver is paused for another before its turn has lasted the minimum. The last turn lasts the
+  minimum too, unless the budget is below it, and then it's the whole budget.
 - The greedy loop comes to an end.
 
 ## What's only tested
@@ -194,8 +208,11 @@ are also tried with four solvers that overtake each other.
 - that the order of the runs changes no contest, contender or clear lead
 - that every pair is listed once, the pairs' `share` and `gain`, and their order by gain
 - that a division's turns are the greedy ones, at budgets from 0 up, with ties broken as NOTES.md
-  says, and that what it leaves unspent would reach nothing more, unless it took a shortcut
-- that a division's share never falls as the budget grows
+  says, and that what it leaves unspent would reach nothing more, unless it took a shortcut or
+  has a minimum turn
+- which steps a minimum turn lengthens and which are then chosen, and that a minimum of 0 changes
+  nothing
+- that a division's share never falls as the budget grows, with or without a minimum turn
 
 Rounding is proved to keep the shares in order, but that it gives the nearest float is only tested.
 It may not for a share below 2^-52. Which Refusal you get, and its words, are tested by examples
