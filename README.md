@@ -135,8 +135,9 @@ Keep these limits in mind:
   complement each other, look for problems in both `first_ahead_on` and `second_ahead_on`.
 
 ## What's proved
-The proofs cover the calls that return or are refused. They rely on the claims of Stet's own
-libraries, including its big integers.
+The proofs cover the calls that return or are refused, and don't rule out a panic. They rely on
+Stet's own libraries, for big integers and for a float's shortest decimal. Where a rule says how
+undecided attempts might have ended, the targets stay as they are.
 
 **What `compare` records**
 - It refuses just these: no runs, no gaps, a problem that's listed twice, a run on one that isn't
@@ -147,12 +148,13 @@ libraries, including its big integers.
   summaries count those runs and their points exactly.
 - An outcome is a success exactly when the run had a valid solution that was good enough, no later
   than its cutoff, and it's at the earliest such effort.
-- A problem has targets exactly when one of its runs has a valid solution. They come with a best
-  value and a baseline, each of which is a valid solution's value or one that you gave, and no valid
-  solution beats that best. A `baseline` that you gave is always used, and the best is never worse
-  than your `best_known`. That the targets lie between those two is checked on every call.
-- Given that check, if you give both ends, no value reaches a target from the side of the `baseline`
-  that's away from the `best_known`.
+- A problem has targets exactly when one of its runs has a valid solution.
+- Its best and its baseline each come from a valid solution or from you. No valid solution beats the
+  best, and nor does your `best_known`. A `baseline` that you gave is always used.
+- That each target lies between the best and the baseline is checked on every call. Just where it
+  lies is only tested.
+- Thanks to that check, if you give a `best_known` and a different `baseline`, a wrong goal can't
+  reward going backward. With a best of 100 and a baseline of 10, nothing below 10 reaches a target.
 - `only` keeps every solver, and the named problems' targets, outcomes and summaries, unchanged and
   with no others. It returns none just when there are no names, or one isn't a problem here.
 
@@ -160,8 +162,8 @@ libraries, including its big integers.
 - A tally's counts of attempts, of those reached and of those undecided are exact.
 - Its share is the mean, over the targets, of the successes divided by all the runs. That's worked
   out exactly, and only then rounded to a float. The best case also counts the undecided attempts.
-- Each run that fell short of a target takes its whole part off the share, before rounding. A share
-  is above 0 exactly when something was reached, and is never above its best case, or above 1.
+- A run that fell short of a target still counts among the runs, so it lowers the exact share.
+- A share is above 0 exactly when something was reached, and is never above its best case, or 1.
 - The count reached, the share and the best case never fall as the budget grows.
 - A curve leaves out no step: each of its tallies holds at every budget until the next.
 
@@ -170,16 +172,15 @@ libraries, including its big integers.
 - `leads` names the same ones at every budget, and starts a new lead just where they change.
 
 **Clearly ahead**
-- A contest's `clearly_ahead` is just what the definition above gives, with no rounding. The
-  strictness is the decimal that Stet's library gives for it.
-- `contenders` names exactly the solvers that nobody is clearly ahead of, in byte order.
+- A contest's `clearly_ahead` follows the definition above, with no rounding, and `contenders` names
+  exactly the solvers that nobody is clearly ahead of, in byte order. For both, one step of the
+  margin is only tested: grouping the targets by problem, to get each run's score.
 - A solver that's clearly ahead has the larger exact share, however either's undecided attempts
-  might have ended, with the targets as they are.
-- A leader is a contender, unless another's exact share is larger and rounds to the same float. Even
-  then, leaving it out would take a margin below 2^-53, and so tens of millions of runs or targets.
-  That last step is an argument, and isn't proved.
-- A clear lead's solver is the sole leader at every budget from its start to its last, or from then
-  on if it has none. Finding the clear leads, and where they're clear, is only tested.
+  might have ended.
+- Every leader is a contender. The proof leaves out a leader that's very slightly behind another,
+  and ties with it only because their shares round to the same float.
+- A clear lead's solver is the sole leader at every budget from its `start` to its `last_clear`, or
+  from then on if it has none. That it's clearly ahead, and at which budgets, is only tested.
 
 **Pairs**
 - However a pair's undecided attempts might have ended, the gain that they'd give is never below its
@@ -191,7 +192,10 @@ libraries, including its big integers.
   below the share of any one solver that's given the whole budget.
 - No solver is paused for another before its turn has lasted the minimum. The last turn lasts the
   minimum too, unless the budget is below it, and then it's the whole budget.
-- The greedy loop comes to an end.
+- Choosing the turns always comes to an end.
+
+Giving the whole budget to the best solver would meet all of those. That a division takes the greedy
+steps, and so mixes solvers where they help each other, is only tested.
 
 ## What's only tested
 These are tested by examples, and against a plain model on random studies. Those have up to three
