@@ -24,7 +24,7 @@ import ./scores { Scale, Score }
 import ./shares {
   is_unit_for, part_is_exact, part_of, product_is_a_unit, product_of_runs, score_of,
 }
-import ./targets { Gap, Problem, Targets, are_sound, derive }
+import ./targets { Gap, Problem, Targets, are_sound, derive, leave_room }
 import ./trials { Trials, View, is_success_by }
 
 pub type Comparison {
@@ -239,7 +239,7 @@ spec fn are_derived(targets: Map<Text, Targets>, problems: [Problem], runs: [Run
 spec fn is_derived(targets: Targets?, problem: Problem, runs: [Run]) -> Bool {
   is_solved = runs.any(run => run.history.any(point => counts(run, point)))
   if targets is some(derived) {
-    is_solved and are_sound(derived, problem, runs)
+    is_solved and are_sound(derived, problem, runs) and leave_room(derived, problem, runs)
   } else {
     not is_solved
   }

@@ -1,7 +1,7 @@
 // Derives a problem's quality targets from the valid solutions that its runs found.
 
 import ./decimals { Numeral }
-import ./runs { Goal, Run, counts, is_no_worse }
+import ./runs { Goal, Point, Run, counts, is_no_worse }
 
 pub type Finite = F64 where it.is_finite()
 
@@ -25,6 +25,7 @@ pub data Targets {
 pub fn derive(problem: Problem, runs: [Run], gaps: [Gap]) -> Targets? {
   claim (result is not none) == runs.any(run => run.history.any(point => counts(run, point)))
   claim if result is some(targets) { are_sound(targets, problem, runs) }
+  claim if result is some(targets) { leave_room(targets, problem, runs) }
   claim if result is some(targets) { targets.values.size == gaps.size }
 
   goal = problem.goal
@@ -98,6 +99,31 @@ pub spec fn are_sound(targets: Targets, problem: Problem, runs: [Run]) -> Bool {
       is_no_worse(problem.goal, targets.best, value)
         and is_no_worse(problem.goal, value, targets.baseline)
     }
+}
+
+// Unless the user gave it, the baseline is worse than the best whenever some run's first value is.
+// That goes for the best that a run found too, so a best known value can't make the only room.
+pub spec fn leave_room(targets: Targets, problem: Problem, runs: [Run]) -> Bool {
+  goal = problem.goal
+  problem.baseline is not none or every run in runs {
+    every point in run.history {
+      if is_first(goal, run, point) {
+        (is_no_worse(goal, point.value, targets.best)
+            or not is_no_worse(goal, targets.baseline, targets.best))
+          and (is_unbeaten(goal, runs, point.value)
+            or not is_unbeaten(goal, runs, targets.baseline))
+      }
+    }
+  }
+}
+
+// Of a run's valid points at its first effort, the best is its first.
+spec fn is_first(goal: Goal, run: Run, point: Point) -> Bool {
+  counts(run, point) and every other in run.history {
+    not counts(run, other)
+      or other.effort > point.effort
+      or (other.effort == point.effort and is_no_worse(goal, point.value, other.value))
+  }
 }
 
 spec fn has_value(run: Run, value: F64) -> Bool {

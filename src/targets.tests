@@ -1,5 +1,3 @@
-import ./runs { Point }
-
 const lowest = Problem { name: "p" }
 const highest = Problem { name: "p", goal: :maximize }
 

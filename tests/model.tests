@@ -49,8 +49,14 @@ pub fn Study.targets_of(self, problem: Problem) -> Targets? {
     incumbent(run, problem.goal, try efforts.min())
   })
 
-  baseline = problem.baseline else best_first(problem.goal, starts)[starts.size / 2]
   ends = runs.filter_map(run => incumbent(run, problem.goal, run.spent))
+  found = best_first(problem.goal, ends)[0]
+  var ranked = best_first(problem.goal, starts)
+  if ranked[ranked.size / 2] == found and ranked.any(start => start != found) {
+    ranked.retain(start => start != found)
+  }
+
+  baseline = problem.baseline else ranked[ranked.size / 2]
   best = best_first(problem.goal, ends + [baseline, problem.best_known else baseline])[0]
   Targets { best, baseline, values: @gaps().map(gap => by_hand(best, baseline, gap)) }
 }
