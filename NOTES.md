@@ -28,14 +28,18 @@
     the contenders or a clear lead.
 15. No solver is paused for another before its turn has lasted the minimum.
 16. With a minimum turn of 0, a division is the same as with none.
+17. Unless the user gives the baseline, it's worse than the best whenever some run's first valid
+    value is.
+18. A derived baseline is the median of all the runs' first valid values, unless that median is the
+    best value that any run found.
 
 ## Other rules
 - A run that crashed keeps what it found first. A user who doesn't trust those solutions can mark
   them invalid.
 - A solution found after the cutoff neither reaches nor sets a target, since the other runs weren't
   given that time. One found exactly at the cutoff does both.
-- The baseline is the median of the runs' first valid values, and of two middle ones it's the worse.
-  Of a run's points at its first effort, the best is its first value.
+- Of two middle first values, the baseline is the worse, in either of README.md's medians. Of a run's
+  points at its first effort, the best is its first value.
 - A solver with no run on some problem is refused. Leaving the problem out would flatter that solver,
   and counting it as failed would be a guess.
 - A valid value that beats `best_known` replaces it. If nothing beats a given `baseline`, every

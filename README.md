@@ -50,6 +50,10 @@ by running `quick` for 5. demo/main.stet prints a fuller report.
   the baseline is the median of the runs' first valid values. The gaps are 0.5, 0.1, 0.01, 0.001 and
   0.0001 unless you pass your own. Adding runs can move the targets, so to hold them still, give the
   Problem its `best_known` and `baseline`. They still move if a run beats that `best_known`.
+- **A solver that logs only its final value** can make that median equal the best valid value that
+  any run found. The baseline is then the median of just the first values that are worse, if there
+  are any. A `best_known` plays no part in this. Final values that are merely close to the best can
+  still crowd the targets together, so give a `baseline` in such a study.
 - **A target is the number that you'd work out by hand.** The best, the baseline and the gap are each
   taken as the shortest decimal that reads back as that float. The exact answer is rounded once, to
   the nearest float, with a tie going to the even one. There's no tolerance, so a value just worse
@@ -151,6 +155,8 @@ undecided attempts might have ended, the targets stay as they are.
 - A problem has targets exactly when one of its runs has a valid solution.
 - Its best and its baseline each come from a valid solution or from you. No valid solution beats the
   best, and nor does your `best_known`. A `baseline` that you gave is always used.
+- Unless you gave the baseline, it's worse than the best whenever some run's first valid value is.
+  That it's the median described above is only tested.
 - That each target lies between the best and the baseline is checked on every call. Just where it
   lies is only tested.
 - Thanks to that check, if you give a `best_known` and a different `baseline`, a wrong goal can't

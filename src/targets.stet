@@ -12,7 +12,7 @@ pub data Problem {
   name: Text,
   goal: Goal = :minimize,
   best_known: Finite? = none,  // Stands in for the runs' best value, unless a run beats it.
-  baseline: Finite? = none,    // Stands in for the median of the runs' first values.
+  baseline: Finite? = none,    // Stands in for the one derived from the runs' first values.
 }
 
 pub data Targets {
@@ -29,8 +29,8 @@ pub fn derive(problem: Problem, runs: [Run], gaps: [Gap]) -> Targets? {
   claim if result is some(targets) { targets.values.size == gaps.size }
 
   goal = problem.goal
-  baseline = problem.baseline else try median_start(goal, runs)
   var best = try best_value(goal, runs)
+  baseline = problem.baseline else try median_start(goal, runs, best)
   if problem.best_known is some(known) { best = better(goal, best, known) }
   best = better(goal, best, baseline)
 
@@ -51,13 +51,18 @@ fn best_value(goal: Goal, runs: [Run]) -> F64? {
 }
 
 // Of two middle values this takes the worse, so that the baseline is a value that some run had.
-fn median_start(goal: Goal, runs: [Run]) -> F64? {
+fn median_start(goal: Goal, runs: [Run], best_found: F64) -> F64? {
   claim (result is not none) == runs.any(run => run.history.any(point => counts(run, point)))
   claim if result is some(start) { was_found(runs, start) }
 
   var starts = runs.filter_map(run => first_value(goal, run))
   starts.sort_by(value => goal.cost(value))
-  try starts.get(starts.size / 2)
+  median = try starts.get(starts.size / 2)
+  if median != best_found { return median }
+
+  // Every target would be the best, so leave out the runs that start there, unless they all do.
+  worse = starts.filter(start => start != best_found)
+  worse.get(worse.size / 2) else median
 }
 
 fn first_value(goal: Goal, run: Run) -> F64? {

@@ -50,14 +50,19 @@ test "a value that's worked out by hand reaches its target, and the next worse f
   target = F64.from_decimal(10_000 * best + gap * (baseline - best), power - 4)
   worse = target.nextafter(if goal is :minimize { F64.infinity() } else { -F64.infinity() })
 
-  // The first three runs make the derived ends the same as the given ones.
+  // The first three runs make the derived ends the same as the given ones, if those differ.
   runs = List.filled(3, run_of("a", "p", [(1, start), (2, end)]))
     + [run_of("a", "p", [(5, target)]), run_of("a", "p", [(5, worse)])]
 
   derived = Problem { name: "p", goal }
+  part: Gap = F64.from_decimal(gap, -4)
   for problem in [derived, Problem { ..derived, best_known: end, baseline: start }] {
-    trials = compare([problem], runs, [F64.from_decimal(gap, -4)]).profiles[0].trials[0]
-    expect trials.outcomes[3..] == [:reached(5), :missed(100)]
+    trials = compare([problem], runs, [part]).profiles[0].trials[0]
+
+    // If they're equal, the last run's value is the derived baseline, and a target can round to it.
+    rounds_to_worse = problem == derived and start == end and by_hand(end, worse, part) == worse
+    expect trials.outcomes[3..]
+      == [:reached(5), if rounds_to_worse { :reached(5) } else { :missed(100) }]
   }
 }
 
