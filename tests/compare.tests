@@ -128,3 +128,19 @@ test "narrowing needs problems that were compared" {
   expect comparison.only(["p1", "other"]) is none
   expect comparison.only([]) is none
 }
+
+test "narrowing keeps the problems in their order, once each, and can be done again" {
+  runs = List.filled_by(200, at => {
+    (problem, solver) = (at / 10, at % 10)
+    run_of("s{solver}", "p{problem}", [(1 + (problem + solver) % 10, 0.0)])
+  })
+
+  comparison = compare(List.filled_by(20, at => Problem { name: "p{at}" }), runs)
+  narrowed = try comparison.only(["p10", "p2", "p10"])
+  expect narrowed.targets.keys() == ["p2", "p10"]
+  expect narrowed.profiles[0].summaries.map(summary => summary.problem) == ["p2", "p10"]
+  expect narrowed.leaders_at(1) == ["s0", "s8"]
+  expect narrowed.only(["p10"])?.leaders_at(1) == ["s0"]
+  expect narrowed.only(["p3"]) is none
+  expect narrowed.only([]) is none
+}
