@@ -319,5 +319,14 @@ test "narrowing to any of the problems is like comparing only their runs" (seed:
     smaller.runs.retain(run => names.has(run.problem))
     expect comparison.only(names) == compared(smaller)
     expect comparison.only(names + names) == compared(smaller)
+
+    // `==` ignores the order of a Map.
+    narrowed = try comparison.only(names)
+    expect narrowed.targets.keys() == compared(smaller).targets.keys()
+
+    for problem in study.problems {
+      expect narrowed.only([problem.name])
+        == if names.has(problem.name) { comparison.only([problem.name]) } else { none }
+    }
   }
 }
