@@ -32,6 +32,8 @@
     value is.
 18. A derived baseline is the median of all the runs' first valid values, unless that median is the
     best value that any run found.
+19. Narrowing never changes a problem's targets or outcomes, or the order of the problems.
+20. Narrowing takes time in step with the problems that are named, however many others there are.
 
 ## Other rules
 - A run that crashed keeps what it found first. A user who doesn't trust those solutions can mark

@@ -73,7 +73,7 @@ by running `quick` for 5. demo/main.stet prints a fuller report.
 | `comparison.clear_leads(strictness)` | The leads whose sole leader is at some budget clearly ahead of every other solver, with the first and last such budgets |
 | `comparison.complements(budget)` | Pairs of solvers, by how much choosing between them for each target gains over the better one, and how much of that is sure despite cutoffs |
 | `comparison.divide(budget, minimum_turn)` | Turns of effort, what's left unspent, and the expected share of the targets |
-| `comparison.only(problems)` | The same comparison, on some of its problems |
+| `comparison.only(problems)` | The same comparison, on some of its problems, in their original order and once each |
 | `profile.tally(budget)` | The attempts, how many were reached or are undecided, and the share |
 | `profile.curve()` | The tally at each budget where it changes |
 | `profile.trials` | For each target, every run's outcome, `median_effort()` and `expected_effort()` |
@@ -110,7 +110,11 @@ A division never does worse than one solver alone. So if the budget itself is be
 solver with the largest share has it all in one short turn, unless nobody would reach anything.
 
 A typical study of 60,000 runs and 3 million points, with ten solvers and the default gaps, goes
-through every call in under a second. `divide` takes time in proportion to the successes times its
+through every call in under a second. `only` takes time in step with the problems that you name,
+however many others there are. Comparing ten solvers on 20,000 problems, and then narrowing to each
+in turn to ask who leads, takes about a second.
+
+`divide` takes time in proportion to the successes times its
 greedy steps, with or without a minimum turn. At worst that's quadratic: 60,000 runs that each need a
 step of their own took 20 seconds.
 
@@ -210,6 +214,7 @@ are also tried with five solvers and twelve problems, and with ties that floats 
 are also tried with four solvers that overtake each other.
 - just where the baseline and the targets fall, and that removing invalid solutions never moves them
 - that a target is the number worked out by hand, which is also tried on floats of every size
+- the order of a narrowed comparison's `targets`
 - the median and expected efforts
 - where a lead comes into doubt, and that a curve has no needless step
 - that each pair has one contest, their order, and a contest's `difference`, `margin` and problems
@@ -226,4 +231,4 @@ are also tried with four solvers that overtake each other.
 
 Rounding is proved to keep the shares in order, but that it gives the nearest float is only tested.
 It may not for a share below 2^-52. Which Refusal you get, and its words, are tested by examples
-alone. Indexes and sums are checked at run time.
+alone. A script checks how long narrowing takes. Indexes and sums are checked at run time.

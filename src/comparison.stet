@@ -16,7 +16,7 @@ import ./greedy { Plan, Turn, effort_in }
 import ./margins {
   Margin, Strictness, a_margin_gives_the_verdict, default_strictness, is_clearly_ahead,
 }
-import ./profile { Profile, Standing, Tally, start_of }
+import ./profile { Profile, Standing, Summary, Tally, row_at, rows_at, start_of }
 import ./races { Race }
 import ./refusals { Refusal, can_be_compared, check_goals, check_input, cover, have_own_names }
 import ./runs { Effort, Run, counts, is_no_worse }
@@ -33,9 +33,33 @@ pub type Comparison {
 
   // In the order of the solvers' names.
   pub readonly profiles: List<Profile>,
+
+  // Where each problem comes in the profiles, so that narrowing needn't look at the others.
+  positions: Map<Text, Size>,
 } where profiles.size > 0
   claim are_in_order(@profiles)
   claim every profile in @profiles { list_the_same_problems(profile, @profiles[0]) }
+  claim every profile in @profiles { is_laid_out_like(profile, @profiles[0]) }
+  claim is_index_of(@positions, @profiles[0].summaries)
+
+Comparison is Equal
+
+fn Comparison.new(take targets: Map<Text, Targets>, take profiles: List<Profile>) -> Comparison {
+  proved require profiles.size > 0 and are_in_order(profiles)
+  proved require every profile in profiles { list_the_same_problems(profile, profiles[0]) }
+  proved require every profile in profiles { is_laid_out_like(profile, profiles[0]) }
+
+  claim identical(result.targets, targets) and identical(result.profiles, profiles)
+
+  var positions = Map<Text, Size>()
+  for at, summary in profiles[0].summaries {
+    invariant is_index_of(positions, profiles[0].summaries[..at])
+
+    positions[summary.problem] = at
+  }
+
+  Comparison { targets, profiles, positions }
+}
 
 pub fn compare(problems: [Problem], runs: [Run], gaps: [Gap]) -> Comparison fails Refusal {
   claim succeeds == can_be_compared(problems, runs, gaps)
@@ -47,13 +71,15 @@ pub fn compare(problems: [Problem], runs: [Run], gaps: [Gap]) -> Comparison fail
   targets = derive_all(problems, runs, gaps)
 
   profiles = profile_all(problems, runs, targets, gaps)
-  prove every profile in profiles { list_the_same_problems(profile, profiles[0]) } by {
+  prove every profile in profiles {
+    list_the_same_problems(profile, profiles[0]) and is_laid_out_like(profile, profiles[0])
+  } by {
     lists_follow_the_problems(profile, profiles[0], runs, problems, targets, gaps)
   }
 
   // This comes last, so that every other refusal goes first, including one for missing runs.
   check_goals(problems)
-  Comparison { targets, profiles }
+  Comparison(targets, profiles)
 }
 
 fn profile_all(
@@ -111,7 +137,7 @@ pub fn Comparison.profile(self, solver: Str) -> read Profile? {
 }
 
 // Narrows the comparison to some of its problems, with the same targets. Returns none if there are
-// no names, or if one of them isn't a problem here.
+// no names, or if one of them isn't a problem here. It does no work for the problems left out.
 pub fn Comparison.only(self, problems: [Str]) -> Comparison? {
   claim (result is not none)
     == (problems.size > 0 and every name in problems { @has_problem(name) })
@@ -130,22 +156,39 @@ pub fn Comparison.only(self, problems: [Str]) -> Comparison? {
     }
   }
 
-  names = Set.of(problems)
-  known = Set.of(@profiles[0].trials.map(trials => trials.problem[..]))
-  if names.is_empty() or not known.has_all(names) { return none }
-
-  var targets = copy @targets
-  targets.retain((name, _) => names.has(name))
-  profiles = @profiles.map(profile => profile.only(names))
-  prove every at, profile in @profiles { profiles[at].is_part_of(profile, problems) } by {
-    a_set_keeps_the_same_problems(profile, names, problems)
+  prove every name in problems { @has_problem(name) == @positions.has(name) } by {
+    the_index_has_every_problem(self, name)
   }
 
-  prove every at, profile in profiles { list_the_same_problems(profile, profiles[0]) } by {
-    narrowing_keeps_lists_alike(@profiles[at].trials, @profiles[0].trials, names)
+  if problems.is_empty() { return none }
+
+  var kept = List<Size>()
+  for name in problems { kept.push(try @positions.get(name)) }
+  kept.sort()
+  kept.dedup()
+
+  prove are_positions_of(kept, problems, @profiles[0].summaries)
+  profiles = @profiles.map(profile => profile.only(kept))
+  prove every at, profile in profiles { profile.is_part_of(@profiles[at], problems) } by {
+    keeping_leaves_a_part(profile, @profiles[at], @profiles[0], kept, problems)
   }
 
-  Comparison { targets, profiles }
+  prove every at, profile in profiles {
+    list_the_same_problems(profile, profiles[0]) and is_laid_out_like(profile, profiles[0])
+  } by {
+    keeping_keeps_the_layout(profile, @profiles[at], profiles[0], @profiles[0], kept)
+  }
+
+  prove every name: Text {
+    problems.has(name) == profiles[0].summaries.any(summary => summary.problem == name)
+  }
+
+  var targets = Map<Text, Targets>()
+  for summary in profiles[0].summaries {
+    if @targets.get(summary.problem) is some(derived) { targets[summary.problem] = derived }
+  }
+
+  Comparison(targets, profiles)
 }
 
 // Every profile lists the same targets, in the same order.
@@ -227,6 +270,19 @@ spec fn list_the_same_problems(profile: Profile, other: Profile) -> Bool {
 
 spec fn are_alike(all: [Trials], others: [Trials]) -> Bool {
   all.size == others.size and every at, trials in all { trials.problem == others[at].problem }
+}
+
+// Both have the same problems in the same order, once each, and with a row of trials for each.
+spec fn is_laid_out_like(profile: Profile, other: Profile) -> Bool {
+  profile.is_in_rows()
+    and profile.summaries.size == other.summaries.size
+    and profile.summaries.all_distinct(summary => summary.problem)
+    and every at, summary in profile.summaries { summary.problem == other.summaries[at].problem }
+}
+
+spec fn is_index_of(positions: Map<Text, Size>, summaries: [Summary]) -> Bool {
+  (every at, summary in summaries { positions.get(summary.problem) == at })
+    and every name, at in positions { summaries.get(at)?.problem == name }
 }
 
 // A problem has sound targets, from its own runs alone, unless none of those has a valid solution.

@@ -131,15 +131,15 @@ pub fn Profile.tally(self, budget: Effort) -> Tally {
   }
 }
 
-internal fn Profile.only(self, problems: Set<Str>) -> Profile {
-  claim result.solver == @solver
-  claim identical(result.summaries, @summaries.filter(summary => problems.has(summary.problem)))
-  claim identical(result.trials, @trials.filter(trials => problems.has(trials.problem)))
+// Keeps the problems at these positions.
+internal fn Profile.only(self, kept: [Size]) -> Profile {
+  claim result.keeps(self, kept)
 
+  gaps = @trials.size / @summaries.size
   Profile {
     solver: @solver,
-    summaries: @summaries.filter(summary => problems.has(summary.problem)),
-    trials: @trials.filter(trials => problems.has(trials.problem)),
+    summaries: kept.map(at => @summaries[at]),
+    trials: kept.flat_map(at => copy @trials[at * gaps..(at + 1) * gaps]),
   }
 }
 
@@ -294,6 +294,42 @@ pub spec fn Profile.is_part_of(self, whole: Profile, problems: [Str]) -> Bool {
   @solver == whole.solver
     and identical(@summaries, whole.summaries.filter(summary => problems.has(summary.problem)))
     and identical(@trials, whole.trials.filter(trials => problems.has(trials.problem)))
+}
+
+// It has the whole profile's summaries at these positions, and their rows of trials.
+internal spec fn Profile.keeps(self, whole: Profile, kept: [Size]) -> Bool {
+  @solver == whole.solver
+    and @summaries.size == kept.size
+    and (every at, position in kept {
+      position < whole.summaries.size and identical(@summaries[at], whole.summaries[position])
+    })
+    and identical(@trials, rows_at(whole.trials, whole.gap_count(), kept))
+}
+
+internal spec fn Profile.gap_count(self) -> Int {
+  if @summaries.size == 0 { 0 } else { @trials.size / @summaries.size }
+}
+
+internal spec fn rows_at(all: [Trials], width: Int, kept: [Size]) -> [Trials] {
+  kept.flat_map(at => row_at(all, width, at))
+}
+
+internal spec fn row_at(all: [Trials], width: Int, at: Int) -> [Trials] {
+  if 0 <= at * width <= (at + 1) * width <= all.size {
+    all[at * width..(at + 1) * width]
+  } else {
+    []
+  }
+}
+
+// Each summary's problem fills one row of the trials.
+internal spec fn Profile.is_in_rows(self) -> Bool {
+  opaque
+
+  width = @gap_count()
+  width > 0
+    and @trials.size == @summaries.size * width
+    and every at, trials in @trials { @summaries.get(at / width)?.problem == trials.problem }
 }
 
 pub spec fn Profile.summarizes(self, runs: [Run], problems: [Problem]) -> Bool {
