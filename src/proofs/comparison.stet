@@ -16,17 +16,13 @@ proof fn lists_follow_the_problems(
   require have_own_names(problems)
 
   claim list_the_same_problems(profile, other) and is_laid_out_like(profile, other)
-
-  prove profile.gap_count() == gaps.size
 }
 
 proof fn the_index_has_every_problem(comparison: Comparison, name: Str) {
   claim comparison.has_problem(name) == comparison.positions.has(name)
 
   spec first = comparison.profiles[0]
-  prove first.is_in_rows()
   if comparison.positions.get(name) is some(at) {
-    prove at * first.gap_count() < first.trials.size
     prove first.trials[at * first.gap_count()].problem == name
   }
 }
@@ -99,14 +95,9 @@ proof fn kept_rows_are_the_named(
     spec last = count - 1
     spec row = row_at(all, width, last)
     spec before = if kept.last() == last { kept.size - 1 } else { kept.size }
-    prove every at in 0..last * width { at / width < last }
-    prove every at in last * width..count * width { at / width == last }
     kept_rows_are_the_named(all, width, last, kept[..before], names)
-    prove identical(all[..count * width], all[..last * width] + row)
-    filter_join(all[..last * width], row, trials => names.has(trials.problem))
     if before < kept.size {
       filter_all(row, trials => names.has(trials.problem))
-      prove identical(rows_at(all, width, kept), rows_at(all, width, kept[..before]) + row)
     } else {
       filter_none(row, trials => names.has(trials.problem))
     }
@@ -136,7 +127,6 @@ proof fn kept_rows_follow_their_summaries(narrowed: Profile, whole: Profile, kep
   claim narrowed.is_in_rows() and narrowed.gap_count() == whole.gap_count()
 
   kept_rows_are_whole(whole, kept)
-  prove narrowed.gap_count() == whole.gap_count()
 }
 
 proof fn kept_rows_are_whole(whole: Profile, kept: [Size]) {
@@ -154,11 +144,6 @@ proof fn kept_rows_are_whole(whole: Profile, kept: [Size]) {
     spec before = kept.size - 1
     spec row = row_at(whole.trials, width, last)
     kept_rows_are_whole(whole, kept[..before])
-    prove (last + 1) * width <= whole.trials.size
-    prove every at in last * width..(last + 1) * width { at / width == last }
     prove every trials in row { trials.problem == whole.summaries[last].problem }
-    prove identical(rows, rows_at(whole.trials, width, kept[..before]) + row)
-    prove every at in 0..before * width { at / width < before }
-    prove every at in before * width..kept.size * width { at / width == before }
   }
 }
