@@ -46,6 +46,10 @@ by running `quick` for 5. demo/main.stet prints a fuller report.
   solver needs at least one run on every problem, so record a crash at startup as a failed run.
 - **A point** doesn't count if it has `is_valid: false`, if its value is infinite or NaN, or if it
   came after the run's cutoff.
+- **A placeholder for "nothing yet" counts** like any other finite value, so mark such points
+  `is_valid: false`. Otherwise one can become the baseline, and hide a large difference. If two
+  solvers write 1e20 at effort 0, and then get to 5,000 and to 10, both reach every default target.
+  They tie, and a division may run only the worse one.
 - **Targets** are `best + gap * (baseline - best)`. The best is the best valid value of any run, and
   the baseline is the median of the runs' first valid values. The gaps are 0.5, 0.1, 0.01, 0.001 and
   0.0001 unless you pass your own. Adding runs can move the targets, so to hold them still, give the
