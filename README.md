@@ -140,8 +140,12 @@ A clear lead may lapse between its `first_clear` and its `last_clear`. It has no
 still clear at the largest budget. With only one solver, there are no contests and no clear leads.
 
 Keep these limits in mind:
-- The margin is for one pair at one budget. Among many pairs, problems or budgets, luck will
-  sometimes pass it, and `clear_leads` looks at every budget.
+- The margin is for one pair at one budget. Among many pairs, problems or budgets, luck passes it
+  more often.
+- **A strictness isn't a confidence level for clear leads,** since `clear_leads` looks at every
+  budget. So don't take 2 for the usual 95%. As one measured example, 1,000 studies each compared two
+  copies of one random solver, with 15 runs each on 20 problems. There was a clear lead in 65% of them
+  at a strictness of 2, in 8.5% at 3, and in 0.6% at 4. Other studies will give other figures.
 - A contender isn't shown to be as good as the leader, and more runs may separate them.
 - A pair's `gain` still includes luck, and so does its `sure_gain`. To see whether two solvers really
   complement each other, look for problems in both `first_ahead_on` and `second_ahead_on`.
