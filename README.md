@@ -118,9 +118,11 @@ through every call in under a second. `only` takes time in step with the problem
 however many others there are. Comparing ten solvers on 20,000 problems, and then narrowing to each
 in turn to ask who leads, takes about a second.
 
-`divide` takes time in proportion to the successes times its
-greedy steps, with or without a minimum turn. At worst that's quadratic: 60,000 runs that each need a
-step of their own took 20 seconds.
+`divide` takes time in proportion to the successes times its greedy steps, with or without a minimum
+turn. A run can succeed once for each gap, and each success can need a step of its own. So at worst
+the time grows with the square of the runs times the gaps, (runs × gaps)², and doubling either makes
+it four times as long. Such a study of 60,000 runs with the five default gaps took 129 seconds on one
+machine, and 231 on another.
 
 ## Telling a lead from luck
 A run's *score* is the part of its problem's targets that it has reached, or 0 if there are none.

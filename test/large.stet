@@ -38,8 +38,8 @@ fn noisy_runs(problems: [Problem]) -> List<Run> {
   runs
 }
 
-// The worst case for dividing a budget: each success costs more than the last, so that the solvers
-// take turns one success at a time.
+// A hard case for dividing a budget: each success costs more than the last, so that the solvers
+// take turns one run at a time. It's slower still if each of a run's targets needs its own step.
 fn slowing_runs(problems: [Problem]) -> List<Run> {
   List.filled_by(2 * problems.size, at => {
     (problem, solver) = (at / 2, at % 2)
