@@ -1,10 +1,7 @@
 # Notes
 
 ## Open questions
-- What should a division do with a budget that's below its minimum turn? No lengthened step fits,
-  so the ticket's words give no turns and a share of 0, which breaks rule 7 if a solver reaches
-  something within that budget. We keep the rule: the solver with the largest share, or the first of
-  those, has the whole budget in one short turn. It's paused for nobody, so rule 15 holds too.
+None.
 
 ## Rules that must always hold
 1. A run that never reached a target stays in the denominator.
@@ -64,6 +61,8 @@
 - The median effort is over all runs, so there's none if fewer than half reached the target.
 - A division takes a solver past its last recorded success only to lengthen a turn that's below the
   minimum. A turn of 0 effort means that the solver's starting point already reaches a target.
+- A budget below the minimum turn goes whole to the solver with the largest share, or to the first
+  of those, unless nobody would reach anything. That keeps rule 7, and pauses nobody.
 - A division takes a shortcut only if that beats the plain greedy turns. Of equally good shortcuts
   it takes the earliest, then the first solver's, and then the shortest.
 - Only the final lead can be clear with no last budget. The same solver's earlier ones keep theirs.

@@ -85,3 +85,9 @@ test "with a minimum, a budget of 0 doesn't pause one solver for another" {
   expect comparison.divide(0) == division([("a", 0), ("b", 0)], 0, 1.0)
   expect comparison.divide(0, 1) == division([("a", 0)], 0, 0.5)
 }
+
+test "a lone solver has all of a budget that's below the minimum" {
+  problem = profiles.Problem { name: "p", best_known: 0.0, baseline: 10.0 }
+  expect profiles.compare([problem], [run_of("a", "p", [(1, 0.0)])]).divide(9, 10)
+    == division([("a", 9)], 0, 1.0)
+}
