@@ -37,8 +37,8 @@ None.
   them invalid.
 - A solution found after the cutoff neither reaches nor sets a target, since the other runs weren't
   given that time. One found exactly at the cutoff does both.
-- Of two middle first values, the baseline is the worse, in either of README.md's medians. Of a run's
-  points at its first effort, the best is its first value.
+- Where the baseline's median has two middle values, it's the worse. Of a run's points at its first
+  effort, the best is its first value.
 - A solver with no run on some problem is refused. Leaving the problem out would flatter that solver,
   and counting it as failed would be a guess.
 - A valid value that beats `best_known` replaces it. If nothing beats a given `baseline`, every

@@ -176,7 +176,8 @@ undecided attempts might have ended, the targets stay as they are.
 - Thanks to that check, if you give a `best_known` and a different `baseline`, a wrong goal can't
   reward going backward. With a best of 100 and a baseline of 10, nothing below 10 reaches a target.
 - `only` keeps every solver, and the named problems' targets, outcomes and summaries, unchanged and
-  with no others. It returns none just when there are no names, or one isn't a problem here.
+  with no others. The outcomes and summaries stay in their order. It returns none just when there are
+  no names, or one isn't a problem here.
 
 **Tallies and curves**
 - A tally's counts of attempts, of those reached and of those undecided are exact.
