@@ -83,7 +83,10 @@ proof fn kept_rows_are_the_named(
 ) {
   require width > 0, count >= 0, count * width <= all.size
   require are_ascending(kept), every position in kept { position < count }
-  require every at in 0..count * width { names.has(all[at].problem) == kept.has(at / width) }
+  require every at in 0..count * width {
+    names.has(all[at].problem) == kept.any(position => position == at / width)
+  }
+
   decreases count
 
   claim identical(
