@@ -1,6 +1,6 @@
 import profiles { ClearLead, Effort, Run, Strictness }
 import ./helpers {
-  against_stopped_runs, compare_on_zero, falling_short, opposite_runs, overtaking_runs, ten_runs,
+  against_stopped_runs, compare_on_zero, falling_short, opposite_runs, overtaking_runs, repeats,
   three_solvers_runs,
 }
 
@@ -13,11 +13,12 @@ fn lead(solver: Str, start: Effort, first_clear: Effort, last_clear: Effort?) ->
 }
 
 test "a lead that may be luck isn't clear" {
-  expect clear_leads_of(ten_runs("a", "p", [(6, 5)]) + ten_runs("b", "p", [(4, 5)])).is_empty()
+  expect clear_leads_of(repeats("a", "p", 10, [(6, 5)]) + repeats("b", "p", 10, [(4, 5)]))
+    .is_empty()
 }
 
 test "a lead that stays clear has no last budget" {
-  runs = ten_runs("a", "p", [(1, 5)]) + ten_runs("b", "p", [(9, 5)])
+  runs = repeats("a", "p", 10, [(1, 5)]) + repeats("b", "p", 10, [(9, 5)])
   expect compare_on_zero(runs).clear_leads() == [lead("b", 5, 5, none)]
   expect clear_leads_of(runs, 4.0).is_empty()
 }
@@ -46,9 +47,9 @@ test "a clear lead has to be clear of every other solver" {
 }
 
 test "being clear of each rival at a different budget isn't enough" {
-  runs = ten_runs("a", "p", [(8, 5), (2, 20)])
-    + ten_runs("b", "p", [(5, 10)])
-    + ten_runs("c", "p", [(2, 5)])
+  runs = repeats("a", "p", 10, [(8, 5), (2, 20)])
+    + repeats("b", "p", 10, [(5, 10)])
+    + repeats("c", "p", 10, [(2, 5)])
 
   comparison = compare_on_zero(runs)
   expect comparison.contenders(5) == ["a", "c"]
@@ -57,24 +58,24 @@ test "being clear of each rival at a different budget isn't enough" {
 }
 
 test "one solver has no clear leads" {
-  expect clear_leads_of(ten_runs("a", "p", [(10, 5)])).is_empty()
+  expect clear_leads_of(repeats("a", "p", 10, [(10, 5)])).is_empty()
 }
 
 test "a solver's earlier clear lead keeps its last budget" {
-  runs = ten_runs("a", "p", [(10, 5)])
-    + ten_runs("a", "q", [(10, 20)])
-    + ten_runs("b", "p", [(10, 10)])
-    + ten_runs("b", "q")
+  runs = repeats("a", "p", 10, [(10, 5)])
+    + repeats("a", "q", 10, [(10, 20)])
+    + repeats("b", "p", 10, [(10, 10)])
+    + repeats("b", "q", 10)
 
   expect clear_leads_of(runs) == [lead("a", 5, 5, 9), lead("a", 20, 20, none)]
 }
 
 test "only the final lead is without a last budget, after another solver's in between" {
-  runs = ten_runs("a", "p", [(10, 5)])
-    + ten_runs("a", "q", [(10, 20)])
-    + ten_runs("a", "r", [(10, 20)])
-    + ten_runs("b", "p", [(10, 10)])
-    + ten_runs("b", "q", [(10, 10)])
+  runs = repeats("a", "p", 10, [(10, 5)])
+    + repeats("a", "q", 10, [(10, 20)])
+    + repeats("a", "r", 10, [(10, 20)])
+    + repeats("b", "p", 10, [(10, 10)])
+    + repeats("b", "q", 10, [(10, 10)])
     + List.filled(10, falling_short("b", "r", spent: 100))
 
   expect clear_leads_of(runs)
@@ -83,7 +84,7 @@ test "only the final lead is without a last budget, after another solver's in be
 
 test "a lead can be clear at the least budget, or only at the largest" {
   effort = each(0, Int.max_value())
-  expect clear_leads_of(ten_runs("a", "p", [(10, effort)]) + ten_runs("b", "p"))
+  expect clear_leads_of(repeats("a", "p", 10, [(10, effort)]) + repeats("b", "p", 10))
     == [lead("a", effort, effort, none)]
 }
 

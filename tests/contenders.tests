@@ -1,12 +1,12 @@
 import ./helpers {
-  against_stopped_runs, compare_on_zero, opposite_runs, ten_runs, three_solvers_runs,
+  against_stopped_runs, compare_on_zero, opposite_runs, repeats, three_solvers_runs,
 }
 
 test "a solver is a contender until somebody is clearly ahead of it" {
-  close = compare_on_zero(ten_runs("a", "p", [(6, 5)]) + ten_runs("b", "p", [(4, 5)]))
+  close = compare_on_zero(repeats("a", "p", 10, [(6, 5)]) + repeats("b", "p", 10, [(4, 5)]))
   expect close.contenders(each(4, 5)) == ["a", "b"]
 
-  apart = compare_on_zero(ten_runs("a", "p", [(1, 5)]) + ten_runs("b", "p", [(9, 5)]))
+  apart = compare_on_zero(repeats("a", "p", 10, [(1, 5)]) + repeats("b", "p", 10, [(9, 5)]))
   expect apart.contenders(5) == ["b"]
   expect apart.contenders(5, strictness: 4.0) == ["a", "b"]
 }
@@ -29,13 +29,14 @@ test "only the solver that's far behind is left out" {
 
 test "a solver is left out even if it isn't the leader that's clearly ahead of it" {
   // a has too few runs to be clearly ahead of anybody.
-  runs =
-    ten_runs("a", "p", [(10, 5)])[..1] + ten_runs("b", "p", [(9, 5)]) + ten_runs("c", "p", [(1, 5)])
+  runs = repeats("a", "p", 1, [(1, 5)])
+    + repeats("b", "p", 10, [(9, 5)])
+    + repeats("c", "p", 10, [(1, 5)])
   comparison = compare_on_zero(runs)
   expect comparison.contests(5).map(contest => contest.clearly_ahead) == [none, none, "b"]
   expect comparison.contenders(5) == ["a", "b"]
 }
 
 test "one solver is the one contender" {
-  expect compare_on_zero(ten_runs("a", "p", [(10, 5)])).contenders(each(0, 5)) == ["a"]
+  expect compare_on_zero(repeats("a", "p", 10, [(10, 5)])).contenders(each(0, 5)) == ["a"]
 }

@@ -1,7 +1,7 @@
 import profiles { Comparison, Contest, Effort, Point, Problem, Run, Strictness }
 import ./helpers {
   against_stopped_runs, compare_on_zero, falling_short, opposite_runs, overtaking_runs, run_of,
-  solving, ten_runs, three_solvers_runs,
+  solving, repeats, three_solvers_runs,
 }
 
 fn only_contest(comparison: Comparison, budget: Effort, strictness: Strictness = 3.0) -> Contest {
@@ -19,7 +19,7 @@ fn problems_of(contest: Contest) -> (List<Text>, List<Text>) {
 }
 
 test "six successes against four may be luck" {
-  comparison = compare_on_zero(ten_runs("a", "p", [(6, 5)]) + ten_runs("b", "p", [(4, 5)]))
+  comparison = compare_on_zero(repeats("a", "p", 10, [(6, 5)]) + repeats("b", "p", 10, [(4, 5)]))
   before = only_contest(comparison, 4)
   expect (before.difference.bits(), before.margin.bits(), before.clearly_ahead) == (0, 0, none)
   expect result_of(only_contest(comparison, 5)) == (0.2, "0.688247", none)
@@ -27,7 +27,7 @@ test "six successes against four may be luck" {
 }
 
 test "nine successes against one are more than luck" {
-  comparison = compare_on_zero(ten_runs("a", "p", [(1, 5)]) + ten_runs("b", "p", [(9, 5)]))
+  comparison = compare_on_zero(repeats("a", "p", 10, [(1, 5)]) + repeats("b", "p", 10, [(9, 5)]))
   expect comparison.contests(5).map(result_of) == [(-0.8, "0.688247", "b")]
   expect problems_of(only_contest(comparison, 5)) == ([], ["p"])
 }
@@ -104,7 +104,7 @@ test "solvers that complement each other are each clearly ahead on their own pro
 
 test "a contest lists problems in the comparison's order" {
   names: List<Text> = ["z", "p", "q"]
-  runs = names.flat_map(name => ten_runs("a", name, [(10, 5)]) + ten_runs("b", name))
+  runs = names.flat_map(name => repeats("a", name, 10, [(10, 5)]) + repeats("b", name, 10))
   comparison = compare_on_zero(runs)
   expect only_contest(comparison, 5).first_ahead_on == names
 
@@ -133,7 +133,7 @@ test "each pair has one contest, in the order of their names" {
 }
 
 test "one solver has no contests" {
-  expect compare_on_zero(ten_runs("a", "p", [(10, 5)])).contests(5).is_empty()
+  expect compare_on_zero(repeats("a", "p", 10, [(10, 5)])).contests(5).is_empty()
 }
 
 test "a difference that's too small to show in the shares is still the nearest float" {

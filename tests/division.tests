@@ -1,7 +1,5 @@
-import profiles { Effort }
-import ./helpers {
-  across, compare_on_best, compare_on_zero, falling_short, run_of, solving, turns_of,
-}
+import profiles { Effort, Run }
+import ./helpers { across, compare_on_best, compare_on_zero, repeats, run_of, solving, turns_of }
 
 test "effort goes first where it reaches the most for the least, and a solver can be resumed" {
   runs = across("a", [1, 2, none, 60]) + across("b", [30, 30, 10, none])
@@ -87,16 +85,12 @@ test "nothing follows a large turn that was taken out of order" {
   expect turns_of(division) == [("thorough", 9)] and division.unspent == 2
 }
 
-fn succeeding(solver: Str, problem: Str, successes: Size, runs: Size) -> List<profiles.Run> {
-  List.filled_by(runs, at => solving(solver, problem, if at < successes { 5 } else { none }))
-}
-
 test "a solver that's better alone by less than the margin for ties still gets the budget" {
   // 1502/3003 is more than 1500/3001 + 1/3002 by one part in 13 billion.
-  runs = succeeding("a", "p", 1500, 3001)
-    + succeeding("a", "q", 1, 3002)
-    + succeeding("b", "p", 1502, 3003)
-    + succeeding("b", "q", 0, 1)
+  runs = repeats("a", "p", 3001, [(1500, 5)])
+    + repeats("a", "q", 3002, [(1, 5)])
+    + repeats("b", "p", 3003, [(1502, 5)])
+    + repeats("b", "q", 1)
 
   expect turns_of(compare_on_best(runs).divide(5)) == [("b", 5)]
   expect turns_of(compare_on_best(runs).divide(9, minimum_turn: 7)) == [("b", 7)]
@@ -144,33 +138,31 @@ test "one more unit of budget doesn't lose a target" {
   expect comparison.divide(12).share == 0.6
 }
 
-// This many runs on each of the problems p0, p1 and so on, of which some succeed at one effort.
-fn repeated(solver: Str, runs: Size, effort: Effort, successes: [Size]) -> List<profiles.Run> {
-  List.filled_by(runs * successes.size, at => {
-    (problem, run) = (at / runs, at % runs)
-    if run < successes[problem] {
-      solving(solver, "p{problem}", effort)
-    } else {
-      falling_short(solver, "p{problem}")
-    }
-  })
+// On each of the problems p0, p1 and so on, that many of the runs succeed at this effort.
+fn repeats_across(solver: Str, runs: Size, effort: Effort, successes: [Size]) -> List<Run> {
+  var all = List<Run>()
+  for at, count in successes {
+    all.append(repeats(solver, "p{at}", runs, [(count, effort)]))
+  }
+
+  all
 }
 
 test "of equally good shortcuts from one point, rounding doesn't pass over the first solver's" {
   // As floats, b's nine ninths add up to more than a's one.
-  runs = repeated("a", 1, 10, [1, 0, 0])
-    + repeated("b", 9, 10, [0, 9, 0])
-    + repeated("c", 2, 1, [0, 0, 1])
+  runs = repeats_across("a", 1, 10, [1, 0, 0])
+    + repeats_across("b", 9, 10, [0, 9, 0])
+    + repeats_across("c", 2, 1, [0, 0, 1])
   division = compare_on_zero(runs).divide(10)
   expect turns_of(division) == [("a", 10)] and division.share == 1.0 / 3.0
 }
 
 test "of equally good shortcuts from two points, rounding doesn't pass over the earlier" {
   // Running c for 1 and then b for 9 is as good, and as floats it's better.
-  runs = repeated("a", 2, 10, [2, 1, 0, 0, 0])
-    + repeated("b", 9, 9, [0, 0, 9, 0, 0])
-    + repeated("c", 2, 1, [0, 0, 0, 1, 0])
-    + repeated("d", 4, 1, [0, 0, 0, 0, 1])
+  runs = repeats_across("a", 2, 10, [2, 1, 0, 0, 0])
+    + repeats_across("b", 9, 9, [0, 0, 9, 0, 0])
+    + repeats_across("c", 2, 1, [0, 0, 0, 1, 0])
+    + repeats_across("d", 4, 1, [0, 0, 0, 0, 1])
 
   division = compare_on_zero(runs).divide(10)
   expect turns_of(division) == [("a", 10)] and division.share == 0.3

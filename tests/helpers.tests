@@ -61,41 +61,47 @@ pub fn across(solver: Str, efforts: [Effort?]) -> List<Run> {
   List.filled_by(efforts.size, at => solving(solver, "p{at}", efforts[at]))
 }
 
-// Ten runs, of which this many reach 0 at each effort. The others fall short.
-pub fn ten_runs(solver: Str, problem: Str, successes: [(Size, Effort)] = []) -> List<Run> {
-  runs = successes.flat_map(((count, effort)) => {
+// Repeated runs on one problem. Each `(count, effort)` is that many runs that reach 0 at that
+// effort, and stop there. The others fall short.
+pub fn repeats(
+  solver: Str,
+  problem: Str,
+  runs: Size,
+  successes: [(Size, Effort)] = [],
+) -> List<Run> {
+  solved = successes.flat_map(((count, effort)) => {
     List.filled(count, run_of(solver, problem, [(effort, 0.0)], spent: effort))
   })
 
-  runs + List.filled(10 - runs.size, falling_short(solver, problem))
+  solved + List.filled(runs - solved.size, falling_short(solver, problem))
 }
 
 // All of a's runs succeed at 5, and none of b's do. This many of b's end in the given way.
 pub fn against_stopped_runs(count: Size, ending: Ending, spent: Effort = 10) -> List<Run> {
-  ten_runs("a", "p", [(10, 5)])
+  repeats("a", "p", 10, [(10, 5)])
     + List.filled(count, falling_short("b", "p", ending, spent))
     + List.filled(10 - count, falling_short("b", "p"))
 }
 
 // Each of a and b always succeeds on one problem, and never on the other.
 pub fn opposite_runs() -> List<Run> {
-  ten_runs("a", "p", [(10, 5)])
-    + ten_runs("a", "q")
-    + ten_runs("b", "p")
-    + ten_runs("b", "q", [(10, 5)])
+  repeats("a", "p", 10, [(10, 5)])
+    + repeats("a", "q", 10)
+    + repeats("b", "p", 10)
+    + repeats("b", "q", 10, [(10, 5)])
 }
 
 // b leads from 1, a from 5, and b again from 30.
 pub fn overtaking_runs() -> List<Run> {
-  ten_runs("a", "p", [(10, 5)])
-    + ten_runs("a", "q", [(10, 20)])
-    + ten_runs("a", "r")
-    + ten_runs("b", "p", [(1, 1), (9, 30)])
-    + ten_runs("b", "q", [(5, 10), (5, 30)])
-    + ten_runs("b", "r", [(1, 30), (9, 40)])
+  repeats("a", "p", 10, [(10, 5)])
+    + repeats("a", "q", 10, [(10, 20)])
+    + repeats("a", "r", 10)
+    + repeats("b", "p", 10, [(1, 1), (9, 30)])
+    + repeats("b", "q", 10, [(5, 10), (5, 30)])
+    + repeats("b", "r", 10, [(1, 30), (9, 40)])
 }
 
 // a and b are close, and c is far behind.
 pub fn three_solvers_runs() -> List<Run> {
-  ten_runs("c", "p") + ten_runs("b", "p", [(9, 5)]) + ten_runs("a", "p", [(10, 5)])
+  repeats("c", "p", 10) + repeats("b", "p", 10, [(9, 5)]) + repeats("a", "p", 10, [(10, 5)])
 }

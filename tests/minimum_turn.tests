@@ -1,17 +1,8 @@
-import profiles { Comparison, Division, Effort, Run, Turn }
-import ./helpers { compare_on_zero, falling_short, run_of, turns_of }
-
-// One run on each of the problems p, q and so on. It succeeds at its effort, or finishes at 100.
-fn runs_of(solver: Str, efforts: [Effort?]) -> List<Run> {
-  List.filled_by(efforts.size, at => {
-    problem = "pqrstu"[at..at + 1]
-    effort = efforts[at] else return falling_short(solver, problem, spent: 100)
-    run_of(solver, problem, [(effort, 0.0)], spent: effort)
-  })
-}
+import profiles { Comparison, Division, Effort, Turn }
+import ./helpers { across, compare_on_zero, falling_short, run_of, turns_of }
 
 fn a_and_b(a: [Effort?], b: [Effort?]) -> Comparison {
-  compare_on_zero(runs_of("a", a) + runs_of("b", b))
+  compare_on_zero(across("a", a) + across("b", b))
 }
 
 fn division(turns: [(Str, Effort)], unspent: Effort, share: F64) -> Division {
@@ -56,8 +47,8 @@ test "a shortcut is lengthened too" {
 }
 
 test "a turn may run past a cutoff, where an undecided attempt is still a miss" {
-  cut_off = falling_short("a", "p", :cut_off, 4)
-  expect compare_on_zero(runs_of("a", [2]) + [cut_off]).divide(30, 10)
+  cut_off = falling_short("a", "p0", :cut_off, 4)
+  expect compare_on_zero(across("a", [2]) + [cut_off]).divide(30, 10)
     == division([("a", 10)], 20, 0.5)
   expect compare_on_zero([cut_off]).divide(30, 10) == division([], 30, 0.0)
 }
@@ -68,7 +59,7 @@ test "a solver that comes back starts a new turn" {
 }
 
 test "a narrowed comparison takes a minimum" {
-  narrowed = a_and_b([1, none, 40], [none, 5, none]).only(["p", "q"])
+  narrowed = a_and_b([1, none, 40], [none, 5, none]).only(["p0", "p1"])
   expect narrowed?.divide(100, minimum_turn: 10) == division([("a", 10), ("b", 10)], 80, 1.0)
 }
 
