@@ -1,7 +1,7 @@
 // Where the baseline falls when runs start at the best value, or at a placeholder.
 
 import profiles { Point, Problem, Run, Targets, compare }
-import ./helpers { run_of, turns_of }
+import ./helpers { leads_of, run_of, turns_of }
 
 const plain = Problem { name: "p" }
 
@@ -15,10 +15,6 @@ fn shares_at(comparison: profiles.Comparison, budget: profiles.Effort) -> List<F
   comparison.profiles.map(profile => profile.tally(budget).share)
 }
 
-fn leads_of(comparison: profiles.Comparison) -> List<(profiles.Effort, Text)> {
-  comparison.leads().map(lead => (lead.start, lead.leaders.join(" ")))
-}
-
 test "runs that log only the optimum don't collapse the targets, however many there are" {
   problem = Problem { name: "p", best_known: each(none, 100.0, 150.0) }
   comparison = compare([problem], heuristics_and_exact(List.filled(each(2, 3, 30), 100.0)))
@@ -26,7 +22,7 @@ test "runs that log only the optimum don't collapse the targets, however many th
     == Targets { best: 100.0, baseline: 1000.0, values: [550.0, 190.0, 109.0, 100.9, 100.09] }
 
   expect shares_at(comparison, 50) == [0.6, 0.0, 0.0]
-  expect leads_of(comparison) == [(0, ""), (5, "a"), (90, "c")]
+  expect leads_of(comparison) == ["0:", "5:a", "90:c"]
 
   division = comparison.divide(50)
   expect turns_of(division) == [("a", 5)]
@@ -96,11 +92,11 @@ fn with_placeholders(is_valid: Bool) -> profiles.Comparison {
 test "a finite placeholder counts unless it's marked invalid" {
   unmarked = with_placeholders(true)
   expect unmarked.targets.get("p")?.baseline == 1e20
-  expect leads_of(unmarked) == [(0, ""), (1, "a"), (2, "a b")]
+  expect leads_of(unmarked) == ["0:", "1:a", "2:a=b"]
   expect turns_of(unmarked.divide(9)) == [("a", 1)]
 
   marked = with_placeholders(false)
   expect marked.targets.get("p")?.baseline == 5000.0
-  expect leads_of(marked) == [(0, ""), (2, "b")]
+  expect leads_of(marked) == ["0:", "2:b"]
   expect turns_of(marked.divide(9)) == [("b", 2)]
 }

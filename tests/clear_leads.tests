@@ -1,7 +1,7 @@
 import profiles { ClearLead, Effort, Run, Strictness }
 import ./helpers {
-  against_stopped_runs, compare_on_zero, falling_short, opposite_runs, overtaking_runs, repeats,
-  three_solvers_runs,
+  against_stopped_runs, compare_on_zero, falling_short, leads_of, opposite_runs, overtaking_runs,
+  repeats, three_solvers_runs,
 }
 
 fn clear_leads_of(runs: [Run], strictness: Strictness = 3.0) -> List<ClearLead> {
@@ -37,8 +37,7 @@ test "a tie is no clear lead, but a narrowed comparison may have one" {
 
 test "a lapse doesn't split a clear lead, and a lead may only become clear later" {
   comparison = compare_on_zero(overtaking_runs())
-  expect comparison.leads().map(each => "{each.start}:{each.leaders.join("=")}")
-    == ["0:", "1:b", "5:a", "30:b"]
+  expect leads_of(comparison) == ["0:", "1:b", "5:a", "30:b"]
   expect comparison.clear_leads() == [lead("a", 5, 5, 29), lead("b", 30, 40, none)]
 }
 

@@ -1,5 +1,5 @@
 import profiles { Pairing, Point, Problem, Refusal, Summary, compare }
-import ./helpers { across, compare_on_best, problems_named, run_of }
+import ./helpers { across, compare_on_zero, problems_named, run_of }
 
 test "every solver is measured against the same targets" {
   runs = [run_of("slow", "p", [(1, 10.0), (50, 0.0)]), run_of("fast", "p", [(1, 10.0), (2, 4.0)])]
@@ -22,7 +22,7 @@ test "the default gaps are those in the README, and each target is labeled with 
 
 test "solvers are listed in the byte order of their names" {
   names: List<Text> = ["b", "é", "a10", "B", "a", "", "a9", "A", "z"]
-  comparison = compare_on_best(names.map(name => run_of(name, "p", [])))
+  comparison = compare_on_zero(names.map(name => run_of(name, "p", [])))
   expect comparison.profiles.map(profile => profile.solver)
     == ["", "A", "B", "a", "a10", "a9", "b", "z", "é"]
 
@@ -63,7 +63,7 @@ test "the summary shows the endings, and the points that didn't count" {
 
 test "a point exactly at the end of its run is neither late nor refused" {
   run = run_of("a", "p", [(100, 1.0)], each(:cut_off, :finished, :failed), 100)
-  profile = compare_on_best([run]).profiles[0]
+  profile = compare(problems_named(["p"]), [run], [0.0]).profiles[0]
   expect profile.summaries[0].late_points == 0
   expect profile.trials[0].outcomes == [:reached(100)]
 }
@@ -118,12 +118,12 @@ test "a problem that nobody ran is refused" {
 
 test "narrowing to some problems is like comparing only their runs" {
   runs = across("a", [5, 9, none]) + across("b", [7, 3, 4])
-  narrowed = try compare_on_best(runs).only(["p2", "p0"])
-  expect narrowed == compare_on_best(runs.filter(run => run.problem != "p1"))
+  narrowed = try compare_on_zero(runs).only(["p2", "p0"])
+  expect narrowed == compare_on_zero(runs.filter(run => run.problem != "p1"))
 }
 
 test "narrowing needs problems that were compared" {
-  comparison = compare_on_best(across("a", [5, none]))
+  comparison = compare_on_zero(across("a", [5, none]))
   expect comparison.only(["p1"]) is not none
   expect comparison.only(["p1", "other"]) is none
   expect comparison.only([]) is none

@@ -1,12 +1,12 @@
 import profiles { Comparison, Effort, Ending, Pair, Run }
-import ./helpers { across, compare_on_best, compare_on_zero, falling_short, solving }
+import ./helpers { across, compare_on_zero, falling_short, solving }
 
 test "solvers that are good at different problems come first" {
   runs = across("broad", [5, 5, 5, none])
     + across("narrow", [5, none, none, none])
     + across("odd", [none, none, 5, 50])
 
-  comparison = compare_on_best(runs)
+  comparison = compare_on_zero(runs)
   expect comparison.complements(50) == [
     Pair { first: "broad", second: "odd", share: 1.0, gain: 0.25, sure_gain: 0.25 },
     Pair { first: "narrow", second: "odd", share: 0.75, gain: 0.25, sure_gain: 0.25 },
@@ -25,12 +25,12 @@ test "an unreliable solver doesn't complement its twin" {
     solving("b", "p", none),
     solving("b", "p", 5),
   ]
-  expect compare_on_best(runs).complements(5)
+  expect compare_on_zero(runs).complements(5)
     == [Pair { first: "a", second: "b", share: 0.5, gain: 0.0, sure_gain: 0.0 }]
 }
 
 test "one solver makes no pairs" {
-  expect compare_on_best(across("a", [5])).complements(5).is_empty()
+  expect compare_on_zero(across("a", [5])).complements(5).is_empty()
 }
 
 fn only_pair(comparison: Comparison, budget: Effort) -> (F64, F64, F64) {

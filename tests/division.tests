@@ -1,9 +1,9 @@
 import profiles { Effort, Run }
-import ./helpers { across, compare_on_best, compare_on_zero, repeats, run_of, solving, turns_of }
+import ./helpers { across, compare_on_zero, repeats, run_of, solving, turns_of }
 
 test "effort goes first where it reaches the most for the least, and a solver can be resumed" {
   runs = across("a", [1, 2, none, 60]) + across("b", [30, 30, 10, none])
-  division = compare_on_best(runs).divide(100)
+  division = compare_on_zero(runs).divide(100)
   expect turns_of(division) == [("a", 2), ("b", 10), ("a", 58)]
   expect (division.unspent, division.share) == (30, 1.0)
   expect (division.effort_for("a"), division.effort_for("b")) == (60, 10)
@@ -14,29 +14,29 @@ test "a turn that doesn't fit is passed over for one that does" {
     + across("b", [none, 10, 10, 10, none])
     + across("c", [none, none, none, none, 9])
 
-  expect turns_of(compare_on_best(runs).divide(11)) == [("a", 1), ("b", 10)]
-  expect turns_of(compare_on_best(runs).divide(9)) == [("a", 1)]
+  expect turns_of(compare_on_zero(runs).divide(11)) == [("a", 1), ("b", 10)]
+  expect turns_of(compare_on_zero(runs).divide(9)) == [("a", 1)]
 }
 
 test "a slow start doesn't hide a good rate" {
   runs = across("a", [10, 11, 12, none]) + across("b", [none, none, none, 6])
-  expect turns_of(compare_on_best(runs).divide(18)) == [("a", 12), ("b", 6)]
+  expect turns_of(compare_on_zero(runs).divide(18)) == [("a", 12), ("b", 6)]
 }
 
 test "between equal rates, the larger gain goes first" {
   (small, large) = each(("a", "b"), ("b", "a"))
   runs = across(small, [5, none, none]) + across(large, [none, 10, 10])
-  expect turns_of(compare_on_best(runs).divide(15)) == [(large, 10), (small, 5)]
+  expect turns_of(compare_on_zero(runs).divide(15)) == [(large, 10), (small, 5)]
 }
 
 test "between equal rates and gains, the first name goes first" {
   runs = across("a", [5, none]) + across("B", [none, 5])
-  expect turns_of(compare_on_best(runs).divide(5)) == [("B", 5)]
-  expect turns_of(compare_on_best(runs).divide(10)) == [("B", 5), ("a", 5)]
+  expect turns_of(compare_on_zero(runs).divide(5)) == [("B", 5)]
+  expect turns_of(compare_on_zero(runs).divide(10)) == [("B", 5), ("a", 5)]
 }
 
 test "a solver that adds nothing isn't run" {
-  division = compare_on_best(across("a", [5, 5]) + across("b", [3, none])).divide(100)
+  division = compare_on_zero(across("a", [5, 5]) + across("b", [3, none])).divide(100)
   expect turns_of(division) == [("a", 5)]
   expect division.effort_for("b") is none
 }
@@ -48,30 +48,30 @@ test "unreliable solvers back each other up" {
     solving("b", "p", none),
     solving("b", "p", 7),
   ]
-  division = compare_on_best(runs).divide(12)
+  division = compare_on_zero(runs).divide(12)
   expect turns_of(division) == [("a", 5), ("b", 7)] and division.share == 0.75
 }
 
 test "no effort is spent on the hope that a cut-off run would have succeeded" {
   runs = [solving("a", "p", 5), run_of("a", "p", [], :cut_off, 20)]
-  division = compare_on_best(runs).divide(Int.max_value())
+  division = compare_on_zero(runs).divide(Int.max_value())
   expect turns_of(division) == [("a", 5)] and division.share == 0.5
 }
 
 test "a budget of 0 buys only what takes no effort" {
-  division = compare_on_best(across("a", [1, 1]) + across("b", [0, none])).divide(0)
+  division = compare_on_zero(across("a", [1, 1]) + across("b", [0, none])).divide(0)
   expect turns_of(division) == [("b", 0)] and division.share == 0.5
 }
 
 test "a cheap gain isn't taken if it would crowd out the best single solver" {
   runs = across("cheap", [1, none, none, none]) + across("thorough", [none, 100, 100, 100])
-  division = compare_on_best(runs).divide(100)
+  division = compare_on_zero(runs).divide(100)
   expect turns_of(division) == [("thorough", 100)] and division.share == 0.75
 }
 
 test "the cheap turns that leave room for a large one are kept" {
   runs = across("cheap", [1, 6, none, none, none]) + across("thorough", [none, none, 100, 100, 100])
-  division = compare_on_best(runs).divide(102)
+  division = compare_on_zero(runs).divide(102)
   expect turns_of(division) == [("cheap", 1), ("thorough", 100)]
   expect (division.unspent, division.share) == (1, 0.8)
 }
@@ -81,7 +81,7 @@ test "nothing follows a large turn that was taken out of order" {
     + across("slow", [none, none, 2, none, none, none, none, none])
     + across("thorough", [none, none, none, 9, 9, 9, 9, 9])
 
-  division = compare_on_best(runs).divide(11)
+  division = compare_on_zero(runs).divide(11)
   expect turns_of(division) == [("thorough", 9)] and division.unspent == 2
 }
 
@@ -92,22 +92,22 @@ test "a solver that's better alone by less than the margin for ties still gets t
     + repeats("b", "p", 3003, [(1502, 5)])
     + repeats("b", "q", 1)
 
-  expect turns_of(compare_on_best(runs).divide(5)) == [("b", 5)]
-  expect turns_of(compare_on_best(runs).divide(9, minimum_turn: 7)) == [("b", 7)]
+  expect turns_of(compare_on_zero(runs).divide(5)) == [("b", 5)]
+  expect turns_of(compare_on_zero(runs).divide(9, minimum_turn: 7)) == [("b", 7)]
 }
 
 test "of two best single solvers, the first name goes first" {
   runs =
     across("cheap", [3, none, none]) + across("x", [none, 99, 100]) + across("y", [none, 98, 98])
 
-  expect turns_of(compare_on_best(runs).divide(100)) == [("x", 100)]
+  expect turns_of(compare_on_zero(runs).divide(100)) == [("x", 100)]
 }
 
 test "rounding doesn't break a tie between turns" {
   // As floats, ten tenths add up to less than one, and nine ninths to more.
   (many, one) = each(("a", "b"), ("b", "a"))
   runs = List.filled(each(9, 10, 100_000), solving(many, "p", 5)) + [solving(one, "p", 5)]
-  expect turns_of(compare_on_best(runs).divide(5)) == [("a", 5)]
+  expect turns_of(compare_on_zero(runs).divide(5)) == [("a", 5)]
 }
 
 test "rounding doesn't hide the larger of two gains at the same rate" {
@@ -115,7 +115,7 @@ test "rounding doesn't hide the larger of two gains at the same rate" {
     + [solving("a", "q", none), solving("a", "r", none)]
     + [solving("b", "p", none), solving("b", "q", 10), solving("b", "r", 10)]
 
-  expect turns_of(compare_on_best(runs).divide(15)) == [("b", 10), ("a", 5)]
+  expect turns_of(compare_on_zero(runs).divide(15)) == [("b", 10), ("a", 5)]
 }
 
 test "a rate that's better by one part in a billion isn't a tie" {
@@ -124,7 +124,7 @@ test "a rate that's better by one part in a billion isn't a tie" {
     run_of("b", "p", [(1_000_000_000, 0.0)], spent: 2_000_000_000),
   ]
 
-  expect turns_of(compare_on_best(runs).divide(2_000_000_000)) == [("b", 1_000_000_000)]
+  expect turns_of(compare_on_zero(runs).divide(2_000_000_000)) == [("b", 1_000_000_000)]
 }
 
 test "one more unit of budget doesn't lose a target" {
@@ -133,7 +133,7 @@ test "one more unit of budget doesn't lose a target" {
     + across("slow", [none, none, none, 8, 8, none, none, none, none, none])
     + across("thorough", [none, none, none, none, none, 10, 10, 10, 10, 10])
 
-  comparison = compare_on_best(runs)
+  comparison = compare_on_zero(runs)
   expect comparison.divide(11).share == 0.6
   expect comparison.divide(12).share == 0.6
 }

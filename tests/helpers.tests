@@ -1,13 +1,22 @@
-import profiles { Division, Effort, Ending, Point, Problem, Run }
+import profiles { Comparison, Division, Effort, Ending, Point, Problem, Run }
 import ./model { Study }
 
-pub fn compared(study: Study) -> profiles.Comparison {
+pub fn compared(study: Study) -> Comparison {
   gaps = study.own_gaps else return profiles.compare(study.problems, study.runs)
   profiles.compare(study.problems, study.runs, gaps)
 }
 
 pub fn turns_of(division: Division) -> List<(Text, Effort)> {
   division.turns.map(turn => (turn.solver, turn.effort))
+}
+
+// Describes each lead as its start and leaders, and then where doubt begins, if it does. So
+// "5:a=b ?31" is a tie from 5 that's in doubt from 31.
+pub fn leads_of(comparison: Comparison) -> List<Text> {
+  comparison.leads().map(lead => {
+    doubt = lead.in_doubt_from.map(budget => " ?{budget}") else ""
+    "{lead.start}:{lead.leaders.join("=")}{doubt}"
+  })
 }
 
 pub fn problems_named(names: [Str]) -> List<Problem> { names.map(name => Problem { name }) }
@@ -32,12 +41,6 @@ pub fn solving(solver: Str, problem: Str, effort: Effort?) -> Run {
   }
 }
 
-// Compares runs on the problems that they name, with each problem's best value as its one target.
-pub fn compare_on_best(runs: [Run]) -> profiles.Comparison {
-  names = Set.of(runs.map(run => run.problem)).keys()
-  profiles.compare(names.map(name => Problem { name }), runs, [0.0])
-}
-
 // A run that never gets below 10.
 pub fn falling_short(
   solver: Str,
@@ -49,11 +52,10 @@ pub fn falling_short(
 }
 
 // Compares runs on the problems that they name, each of which goes from 10 to its one target of 0.
-pub fn compare_on_zero(runs: [Run]) -> profiles.Comparison {
+pub fn compare_on_zero(runs: [Run]) -> Comparison {
   names = Set.of(runs.map(run => run.problem)).keys()
-  profiles.compare(names.map(name => Problem { name, best_known: 0.0, baseline: 10.0 }), runs, [
-    0.0,
-  ])
+  problems = names.map(name => Problem { name, best_known: 0.0, baseline: 10.0 })
+  profiles.compare(problems, runs, [0.0])
 }
 
 // One run on each of the problems p0, p1 and so on.

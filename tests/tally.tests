@@ -1,8 +1,8 @@
 import profiles { Tally }
-import ./helpers { compare_on_best, run_of, solving }
+import ./helpers { compare_on_zero, run_of, solving }
 
 test "runs that fell short stay in the denominator" {
-  comparison = compare_on_best([
+  comparison = compare_on_zero([
     solving("a", "p", 10),
     run_of("a", "p", [(1, 5.0)], :cut_off, 20),
     run_of("a", "p", [], :failed, 3),
@@ -26,13 +26,13 @@ test "runs that fell short stay in the denominator" {
 }
 
 test "a problem that nobody solved stays in the denominator" {
-  comparison = compare_on_best([solving("a", "easy", 1), solving("a", "hard", none)])
+  comparison = compare_on_zero([solving("a", "easy", 1), solving("a", "hard", none)])
   expect comparison.profiles[0].tally(100).share == 0.5
 }
 
 test "repeating an easy problem doesn't raise the share" {
   runs = List.filled(9, solving("a", "easy", 1)) + [solving("a", "hard", none)]
-  tally = compare_on_best(runs).profiles[0].tally(100)
+  tally = compare_on_zero(runs).profiles[0].tally(100)
   expect (tally.reached, tally.attempts, tally.share) == (9, 10, 0.5)
 }
 
@@ -42,7 +42,7 @@ test "shares are exact even if the run counts have no small common multiple" {
     runs.grow_by(count, solving("a", "p{count}", if count % 3 == 0 { 1 } else { 2 }))
   }
 
-  comparison = compare_on_best(runs)
+  comparison = compare_on_zero(runs)
   expect comparison.profiles[0].tally(1).share == 1.0 / 3.0
   expect comparison.profiles[0].tally(2).share == 1.0
 }
