@@ -5,7 +5,7 @@ import random
 import ./helpers { compared }
 import ./margin_model { clear_leads_of, contenders_of, contests_of }
 import ./model { Study }
-import ./studies { horizon, racing_study_from, strictness_from, study_from }
+import ./studies { budget_from, horizon, racing_study_from, strictness_from, study_from }
 
 test "contests and contenders match the model at every budget" (seed: u64) {
   strictness = strictness_from(seed)
@@ -110,7 +110,7 @@ fn cut_down(study: Study) -> Study {
 
 test "at most one deal in the strictness squared puts either solver clearly ahead" (seed: u64) {
   study = cut_down(racing_study_from(seed))
-  budget = Int(seed % 14)
+  budget = budget_from(seed)
   comparisons = deals_of(study).map(runs => compared(Study { ..study, runs }))
   for strictness in [1.0, 1.25, 1.5, 2.0, 3.0] {
     lucky =

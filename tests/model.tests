@@ -1,7 +1,9 @@
 // A slow, plain version of the package, written from its description. It calls none of its code.
 
 import big { Integer }
-import profiles { Division, Effort, Gap, Goal, Point, Problem, Run, Summary, Targets, Turn }
+import profiles {
+  Division, Effort, Gap, Goal, Lead, Pair, Point, Problem, Run, Summary, Tally, Targets, Turn,
+}
 
 pub data Study {
   problems: List<Problem>,
@@ -127,14 +129,121 @@ pub fn is_undecided(run: Run, target: Target, budget: Int) -> Bool {
   run.ending == :cut_off and run.spent < budget and not has_reached(run, target, budget)
 }
 
+// The first budget that passes a test. No run may have gone on past the horizon.
+fn least_budget(horizon: Size, passes: fn(Int) -> Bool) -> Int? {
+  List.filled_by(horizon + 1, budget => budget).find_where(budget => passes(budget))
+}
+
+pub fn median_effort(runs: [Run], target: Target, horizon: Size) -> Int? {
+  least_budget(
+    horizon,
+    budget => 2 * runs.count(run => has_reached(run, target, budget)) >= runs.size,
+  )
+}
+
+pub fn expected_effort(runs: [Run], target: Target, horizon: Size) -> F64? {
+  successes = runs.count(run => has_reached(run, target, horizon))
+  spent = runs.sum(
+    run => least_budget(horizon, budget => has_reached(run, target, budget)) else run.spent
+  )
+  if successes > 0 { F64(spent) / F64(successes) } else { none }
+}
+
 // The part of a solver's runs at a target that pass a test.
-pub fn Study.score(self, solver: Str, target: Target, passes: fn(Run) -> Bool) -> Int {
+fn Study.score(self, solver: Str, target: Target, passes: fn(Run) -> Bool) -> Int {
   runs = @runs_at(solver, target)
   runs.count(run => passes(run)) * parts / runs.size
 }
 
-pub fn Study.share_of(self, score: Int) -> F64 {
+fn Study.share_of(self, score: Int) -> F64 {
   F64(score) / F64(parts * @problems.size * @gaps().size)
+}
+
+pub fn Study.tally(self, targets: [Target], solver: Str, budget: Effort) -> Tally {
+  var attempts = 0, reached = 0, undecided = 0, score = 0, open_score = 0
+  for target in targets {
+    runs = @runs_at(solver, target)
+    attempts += runs.size
+    reached += runs.count(run => has_reached(run, target, budget))
+    undecided += runs.count(run => is_undecided(run, target, budget))
+    score += @score(solver, target, run => has_reached(run, target, budget))
+    open_score += @score(solver, target, run => is_undecided(run, target, budget))
+  }
+
+  share = @share_of(score)
+  Tally {
+    budget,
+    attempts,
+    reached,
+    undecided,
+    share,
+    best_case_share: @share_of(score + open_score),
+  }
+}
+
+fn Study.leaders_with(self, shares: [F64]) -> List<Text> {
+  var leaders = List<Text>()
+  for at, share in shares {
+    if share > 0.0 and shares.all(other => other <= share) { leaders.push(@solvers[at]) }
+  }
+
+  leaders
+}
+
+pub fn Study.leaders_at(self, targets: [Target], budget: Effort) -> List<Text> {
+  @leaders_with(@solvers.map(solver => @tally(targets, solver, budget).share))
+}
+
+// Whether there'd be other leaders if some of the solvers' undecided attempts all succeeded.
+fn Study.is_in_doubt(self, targets: [Target], budget: Effort) -> Bool {
+  leaders = @leaders_at(targets, budget)
+  tallies = @solvers.map(solver => @tally(targets, solver, budget))
+
+  // Each bit of `lucky` says whether one solver's do.
+  for lucky in 0..1 << tallies.size {
+    shares = List.filled_by(tallies.size, at => {
+      if ((lucky >> at) & 1) == 1 { tallies[at].best_case_share } else { tallies[at].share }
+    })
+
+    if @leaders_with(shares) != leaders { return true }
+  }
+
+  false
+}
+
+// No run may have gone on past the horizon, so the budget after it stands for all larger ones.
+pub fn Study.leads(self, targets: [Target], horizon: Size) -> List<Lead> {
+  var leads = List<Lead>()
+  for budget in 0..=horizon + 1 {
+    leaders = @leaders_at(targets, budget)
+    if leads.last()?.leaders != leaders {
+      leads.push(Lead { start: budget, leaders, in_doubt_from: none })
+    }
+
+    edit lead = leads[leads.size - 1]
+    if @is_in_doubt(targets, budget) { lead.in_doubt_from = lead.in_doubt_from else budget }
+  }
+
+  leads
+}
+
+pub fn Study.pair(self, targets: [Target], first: Str, second: Str, budget: Int) -> Pair {
+  scores = targets.map(
+    target => (
+      @score(first, target, run => has_reached(run, target, budget)),
+      @score(second, target, run => has_reached(run, target, budget)),
+    )
+  )
+
+  together = scores.sum(both => max(both.0, both.1))
+  alone = max(scores.sum(both => both.0), scores.sum(both => both.1))
+  Pair {
+    first,
+    second,
+    share: @share_of(together),
+    gain: @share_of(together - alone),
+    sure_gain: @least_gain(targets, first, second, budget),
+  }
 }
 
 // Every score that a solver could have on a target, as its undecided runs succeed or miss.
@@ -146,7 +255,7 @@ fn Study.possible_scores(self, solver: Str, target: Target, budget: Int) -> List
 }
 
 // Tries every way that the two solvers' undecided attempts could have ended.
-pub fn Study.least_gain(self, targets: [Target], first: Str, second: Str, budget: Int) -> F64 {
+fn Study.least_gain(self, targets: [Target], first: Str, second: Str, budget: Int) -> F64 {
   // For each way so far, how far the pair is above its first solver, and above its second.
   var ways = Set.of([(0, 0)])
   for target in targets {
@@ -164,6 +273,9 @@ pub fn Study.least_gain(self, targets: [Target], first: Str, second: Str, budget
   @share_of(ways.map(way => min(way.0, way.1)).min() else panic("there's always a way"))
 }
 
+// `joint_share` multiplies floats, so it can be this far from the package's exact share.
+pub const rounding = 1e-12
+
 // The expected share when each solver that has an effort runs once, for that long.
 pub fn Study.joint_share(self, targets: [Target], efforts: Map<Text, Int>) -> F64 {
   chances = targets.map(target => {
@@ -177,6 +289,26 @@ pub fn Study.joint_share(self, targets: [Target], efforts: Map<Text, Int>) -> F6
   })
 
   chances.sum() / F64(targets.size)
+}
+
+// The best gain in share for each unit of effort, from taking one solver further.
+pub fn Study.best_rate(
+  self,
+  targets: [Target],
+  efforts: Map<Text, Int>,
+  solver: Str,
+  most: Int,
+) -> F64 {
+  before = @joint_share(targets, efforts)
+  var best = 0.0
+  for extra in 0..=most {
+    var more = copy efforts
+    more.get_or_insert(solver, 0) += extra
+    gain = @joint_share(targets, more) - before
+    if gain > rounding { best = max(best, gain / F64(extra)) }
+  }
+
+  best
 }
 
 // A division in whole numbers, so that its ties are exact.

@@ -1,6 +1,6 @@
 // Makes small random studies, with few enough efforts and values that ties are common.
 
-import profiles { Ending, Finite, Gap, Goal, Point, Problem, Run, Strictness }
+import profiles { Effort, Ending, Finite, Gap, Goal, Point, Problem, Run, Strictness }
 import random { Rng }
 import ./model { Study }
 
@@ -126,6 +126,12 @@ pub fn racing_study_from(seed: u64) -> Study {
   rng.shuffle(edit study.runs)
   study
 }
+
+// From 0 to just past the horizon, where every cutoff is behind it. A larger one changes nothing.
+pub fn budget_from(seed: u64) -> Effort { Int(seed % (horizon + 2)) }
+
+// Some are past every success, so that no turn can stop short of the horizon.
+pub fn minimum_from(seed: u64) -> Effort { 1 + budget_from(seed) }
 
 // Whole and short ones often make a margin that equals a difference.
 pub fn strictness_from(seed: u64) -> Strictness {
