@@ -76,6 +76,22 @@ test "later, invalid and late values aren't starts, so the baseline can still be
   expect shares_at(comparison, 1) == [0.6]
 }
 
+test "a run starts at the best of its valid points at its first effort" {
+  var run = run_of("a", "p", [(1, 50.0), (1, 30.0)], :cut_off, 10)
+  run.history.extend([
+    Point { effort: 1, value: 20.0, is_valid: false },
+    Point { effort: 4, value: 10.0 },
+    Point { effort: 11, value: 1.0, is_valid: false },
+  ])
+
+  comparison = compare([plain], [run], [0.5])
+  expect comparison.targets.get("p") == Targets { best: 10.0, baseline: 30.0, values: [20.0] }
+
+  profile = comparison.profiles[0]
+  expect profile.trials[0].outcomes == [:reached(4)]
+  expect (profile.summaries[0].invalid_points, profile.summaries[0].late_points) == (2, 1)
+}
+
 test "a start of -0 is no worse than a best of 0" {
   (goal, worse) = each((profiles.Goal.minimize, 8.0), (profiles.Goal.maximize, -8.0))
   runs = [0.0, -0.0, 0.0, -0.0, worse].map(value => run_of("a", "p", [(1, value)]))

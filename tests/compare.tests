@@ -1,5 +1,5 @@
 import profiles { Pairing, Point, Problem, Refusal, Summary, compare }
-import ./helpers { across, compare_on_zero, problems_named, run_of }
+import ./helpers { compare_on_zero, problems_named, run_of }
 
 test "every solver is measured against the same targets" {
   runs = [run_of("slow", "p", [(1, 10.0), (50, 0.0)]), run_of("fast", "p", [(1, 10.0), (2, 4.0)])]
@@ -114,33 +114,4 @@ test "a problem that nobody ran is refused" {
     solver: "a",
     problem: "q",
   })
-}
-
-test "narrowing to some problems is like comparing only their runs" {
-  runs = across("a", [5, 9, none]) + across("b", [7, 3, 4])
-  narrowed = try compare_on_zero(runs).only(["p2", "p0"])
-  expect narrowed == compare_on_zero(runs.filter(run => run.problem != "p1"))
-}
-
-test "narrowing needs problems that were compared" {
-  comparison = compare_on_zero(across("a", [5, none]))
-  expect comparison.only(["p1"]) is not none
-  expect comparison.only(["p1", "other"]) is none
-  expect comparison.only([]) is none
-}
-
-test "narrowing keeps the problems in their order, once each, and can be done again" {
-  runs = List.filled_by(200, at => {
-    (problem, solver) = (at / 10, at % 10)
-    run_of("s{solver}", "p{problem}", [(1 + (problem + solver) % 10, 0.0)])
-  })
-
-  comparison = compare(List.filled_by(20, at => Problem { name: "p{at}" }), runs)
-  narrowed = try comparison.only(["p10", "p2", "p10"])
-  expect narrowed.targets.keys() == ["p2", "p10"]
-  expect narrowed.profiles[0].summaries.map(summary => summary.problem) == ["p2", "p10"]
-  expect narrowed.leaders_at(1) == ["s0", "s8"]
-  expect narrowed.only(["p10"])?.leaders_at(1) == ["s0"]
-  expect narrowed.only(["p3"]) is none
-  expect narrowed.only([]) is none
 }

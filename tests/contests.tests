@@ -1,17 +1,12 @@
 import profiles { Comparison, Contest, Effort, Point, Problem, Run, Strictness }
 import ./helpers {
-  against_stopped_runs, compare_on_zero, falling_short, opposite_runs, overtaking_runs, run_of,
-  solving, repeats, three_solvers_runs,
+  against_stopped_runs, compare_on_zero, falling_short, opposite_runs, overtaking_runs, result_of,
+  run_of, solving, repeats, three_solvers_runs,
 }
 
 fn only_contest(comparison: Comparison, budget: Effort, strictness: Strictness = 3.0) -> Contest {
   [contest] = comparison.contests(budget, strictness) else panic("two solvers have one contest")
   contest
-}
-
-// The difference, the margin to six places, and who is clearly ahead.
-fn result_of(contest: Contest) -> (F64, Text, Text?) {
-  (contest.difference, contest.margin.to_fixed(6), contest.clearly_ahead)
 }
 
 fn problems_of(contest: Contest) -> (List<Text>, List<Text>) {

@@ -1,4 +1,4 @@
-import profiles { Comparison, Division, Effort, Ending, Point, Problem, Run }
+import profiles { Comparison, Contest, Division, Effort, Ending, Gap, Point, Problem, Run }
 import ./model { Study }
 
 pub fn compared(study: Study) -> Comparison {
@@ -17,6 +17,11 @@ pub fn leads_of(comparison: Comparison) -> List<Text> {
     doubt = lead.in_doubt_from.map(budget => " ?{budget}") else ""
     "{lead.start}:{lead.leaders.join("=")}{doubt}"
   })
+}
+
+// The difference, the margin to six places, and who is clearly ahead.
+pub fn result_of(contest: Contest) -> (F64, Text, Text?) {
+  (contest.difference, contest.margin.to_fixed(6), contest.clearly_ahead)
 }
 
 pub fn problems_named(names: [Str]) -> List<Problem> { names.map(name => Problem { name }) }
@@ -51,11 +56,12 @@ pub fn falling_short(
   run_of(solver, problem, [(0, 10.0)], ending, spent)
 }
 
-// Compares runs on the problems that they name, each of which goes from 10 to its one target of 0.
-pub fn compare_on_zero(runs: [Run]) -> Comparison {
+// Compares runs on the problems that they name, each of which goes from 10 to 0. With the usual
+// gap, 0 is its one target.
+pub fn compare_on_zero(runs: [Run], gaps: [Gap] = [0.0]) -> Comparison {
   names = Set.of(runs.map(run => run.problem)).keys()
   problems = names.map(name => Problem { name, best_known: 0.0, baseline: 10.0 })
-  profiles.compare(problems, runs, [0.0])
+  profiles.compare(problems, runs, gaps)
 }
 
 // One run on each of the problems p0, p1 and so on.

@@ -71,6 +71,15 @@ test "a budget below the minimum goes whole to the best solver, if any reaches s
   expect comparison.divide(0, minimum) == division([], 0, 0.0)
 }
 
+test "a lone turn grows with the budget until it reaches the minimum" {
+  comparison = a_and_b([3, none, none], [none, 2, 8])
+  expect comparison.divide(1, 10) == division([], 1, 0.0)
+  expect comparison.divide(2, 10) == division([("b", 2)], 0, 1.0 / 3.0)
+  expect comparison.divide(9, 10) == division([("b", 9)], 0, 2.0 / 3.0)
+  expect comparison.divide(10, 10) == division([("b", 10)], 0, 2.0 / 3.0)
+  expect comparison.divide(11, 10) == division([("b", 10)], 1, 2.0 / 3.0)
+}
+
 test "with a minimum, a budget of 0 doesn't pause one solver for another" {
   comparison = a_and_b([0, none], [none, 0])
   expect comparison.divide(0) == division([("a", 0), ("b", 0)], 0, 1.0)
