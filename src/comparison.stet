@@ -5,18 +5,19 @@ part complements
 part contests
 part division
 part leads
-part proofs/comparison
+part narrowing
 part proofs/complements
 part proofs/contests
 part proofs/division
 part proofs/leads
+part proofs/narrowing
 
 import ./fractions { is_fraction, rounded, rounding_keeps_order }
 import ./greedy { Plan, Turn, effort_in }
 import ./margins {
   Margin, Strictness, a_margin_gives_the_verdict, default_strictness, is_clearly_ahead,
 }
-import ./profile { Profile, Standing, Summary, Tally, row_at, rows_at, start_of }
+import ./profile { Profile, Standing, Summary, Tally, are_in_rows, start_of, width_of }
 import ./races { Race }
 import ./refusals { Refusal, can_be_compared, check_goals, check_input, cover, have_own_names }
 import ./runs { Effort, Run, counts, is_no_worse }
@@ -38,16 +39,14 @@ pub type Comparison {
   positions: Map<Text, Size>,
 } where profiles.size > 0
   claim are_in_order(@profiles)
-  claim every profile in @profiles { list_the_same_problems(profile, @profiles[0]) }
-  claim every profile in @profiles { is_laid_out_like(profile, @profiles[0]) }
+  claim every profile in @profiles { profile.has_the_rows_of(@profiles[0]) }
   claim is_index_of(@positions, @profiles[0].summaries)
 
 Comparison is Equal
 
 fn Comparison.new(take targets: Map<Text, Targets>, take profiles: List<Profile>) -> Comparison {
   proved require profiles.size > 0 and are_in_order(profiles)
-  proved require every profile in profiles { list_the_same_problems(profile, profiles[0]) }
-  proved require every profile in profiles { is_laid_out_like(profile, profiles[0]) }
+  proved require every profile in profiles { profile.has_the_rows_of(profiles[0]) }
 
   claim identical(result.targets, targets) and identical(result.profiles, profiles)
 
@@ -71,11 +70,6 @@ pub fn compare(problems: [Problem], runs: [Run], gaps: [Gap]) -> Comparison fail
   targets = derive_all(problems, runs, gaps)
 
   profiles = profile_all(problems, runs, targets, gaps)
-  prove every profile in profiles {
-    list_the_same_problems(profile, profiles[0]) and is_laid_out_like(profile, profiles[0])
-  } by {
-    lists_follow_the_problems(profile, profiles[0], runs, problems, targets, gaps)
-  }
 
   // This comes last, so that every other refusal goes first, including one for missing runs.
   check_goals(problems)
@@ -88,6 +82,8 @@ fn profile_all(
   targets: Map<Text, Targets>,
   gaps: [Gap],
 ) -> List<Profile> fails Refusal {
+  proved require have_own_names(problems)
+
   claim succeeds == every run in runs {
     cover(runs.filter(other => other.solver == run.solver), problems)
   }
@@ -134,61 +130,6 @@ pub fn Comparison.profile(self, solver: Str) -> read Profile? {
   }
 
   @profiles.first_where(profile => profile.solver == solver)
-}
-
-// Narrows the comparison to some of its problems, with the same targets. Returns none if there are
-// no names, or if one of them isn't a problem here. It does no work for the problems left out.
-pub fn Comparison.only(self, problems: [Str]) -> Comparison? {
-  claim (result is not none)
-    == (problems.size > 0 and every name in problems { @has_problem(name) })
-
-  claim if result is some(narrowed) {
-    narrowed.profiles.size == @profiles.size
-      and every at, profile in @profiles { narrowed.profiles[at].is_part_of(profile, problems) }
-  }
-
-  claim if result is some(narrowed) {
-    every name: Text {
-      identical(
-        narrowed.targets.get(name),
-        if problems.has(name) { @targets.get(name) } else { none },
-      )
-    }
-  }
-
-  prove every name in problems { @has_problem(name) == @positions.has(name) } by {
-    the_index_has_every_problem(self, name)
-  }
-
-  if problems.is_empty() { return none }
-
-  var kept = List<Size>()
-  for name in problems { kept.push(try @positions.get(name)) }
-  kept.sort()
-  kept.dedup()
-
-  prove are_positions_of(kept, problems, @profiles[0].summaries)
-  profiles = @profiles.map(profile => profile.only(kept))
-  prove every at, profile in profiles { profile.is_part_of(@profiles[at], problems) } by {
-    keeping_leaves_a_part(profile, @profiles[at], @profiles[0], kept, problems)
-  }
-
-  prove every at, profile in profiles {
-    list_the_same_problems(profile, profiles[0]) and is_laid_out_like(profile, profiles[0])
-  } by {
-    keeping_keeps_the_layout(profile, @profiles[at], profiles[0], @profiles[0], kept)
-  }
-
-  prove every name: Text {
-    problems.has(name) == profiles[0].summaries.any(summary => summary.problem == name)
-  }
-
-  var targets = Map<Text, Targets>()
-  for summary in profiles[0].summaries {
-    if @targets.get(summary.problem) is some(derived) { targets[summary.problem] = derived }
-  }
-
-  Comparison(targets, profiles)
 }
 
 // Every profile lists the same targets, in the same order.
@@ -240,10 +181,6 @@ pub spec fn Comparison.never_rewards_going_backward(self, problems: [Problem]) -
   }
 }
 
-pub spec fn Comparison.has_problem(self, name: Str) -> Bool {
-  any trials in @profiles[0].trials { trials.problem == name }
-}
-
 spec fn is_from_its_runs(
   profile: Profile,
   problems: [Problem],
@@ -262,22 +199,6 @@ spec fn are_in_order(profiles: [Profile]) -> Bool {
   every at, profile in profiles {
     every earlier in profiles[..at] { earlier.solver < profile.solver }
   }
-}
-
-spec fn list_the_same_problems(profile: Profile, other: Profile) -> Bool {
-  are_alike(profile.trials, other.trials)
-}
-
-spec fn are_alike(all: [Trials], others: [Trials]) -> Bool {
-  all.size == others.size and every at, trials in all { trials.problem == others[at].problem }
-}
-
-// Both have the same problems in the same order, once each, and with a row of trials for each.
-spec fn is_laid_out_like(profile: Profile, other: Profile) -> Bool {
-  profile.is_in_rows()
-    and profile.summaries.size == other.summaries.size
-    and profile.summaries.all_distinct(summary => summary.problem)
-    and every at, summary in profile.summaries { summary.problem == other.summaries[at].problem }
 }
 
 spec fn is_index_of(positions: Map<Text, Size>, summaries: [Summary]) -> Bool {

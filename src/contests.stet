@@ -76,7 +76,7 @@ pub fn Comparison.contenders(
     var is_beaten = false
     for rival, ours in standings {
       invariant is_beaten == @profiles[..rival].any(
-        profile => is_clearly_ahead(profile.trials, @profiles[at].trials, budget, strictness)
+        profile => is_clearly_ahead(profile, @profiles[at], budget, strictness)
       )
 
       margin = Margin(ours.samples, theirs.samples, strictness)
@@ -117,7 +117,7 @@ pub proof fn no_ending_overturns_a_clear_win(
   budget: Effort,
   strictness: Strictness,
 ) {
-  require is_clearly_ahead(first.trials, second.trials, budget, strictness)
+  require is_clearly_ahead(first, second, budget, strictness)
   require could_succeed(first.trials, ours, budget), could_succeed(second.trials, theirs, budget)
 
   spec unit = product_of_runs(first.trials + second.trials)
@@ -150,7 +150,7 @@ pub proof fn a_leader_is_a_contender(
 
   prove comparison.is_ahead(profile, budget)
   prove every rival in comparison.profiles {
-    not is_clearly_ahead(rival.trials, profile.trials, budget, strictness)
+    not is_clearly_ahead(rival, profile, budget, strictness)
   } by {
     a_clear_winner_is_ahead(rival, profile, budget, strictness)
   }
@@ -171,9 +171,9 @@ pub spec fn Comparison.has_true_winner(
       contest.first == first.solver
         and contest.second == second.solver
         and first.solver < second.solver
-        and if is_clearly_ahead(first.trials, second.trials, budget, strictness) {
+        and if is_clearly_ahead(first, second, budget, strictness) {
           contest.clearly_ahead == first.solver
-        } else if is_clearly_ahead(second.trials, first.trials, budget, strictness) {
+        } else if is_clearly_ahead(second, first, budget, strictness) {
           contest.clearly_ahead == second.solver
         } else {
           contest.clearly_ahead is none
@@ -192,7 +192,7 @@ pub spec fn Comparison.contenders_among(
 }
 
 spec fn Comparison.is_beaten(self, profile: Profile, budget: Int, strictness: F64) -> Bool {
-  @profiles.any(rival => is_clearly_ahead(rival.trials, profile.trials, budget, strictness))
+  @profiles.any(rival => is_clearly_ahead(rival, profile, budget, strictness))
 }
 
 spec fn is_exactly_ahead(first: Profile, second: Profile, budget: Int) -> Bool {

@@ -6,7 +6,7 @@ part proofs/margins
 
 import big { Integer }
 import ./decimals { Numeral }
-import ./profile { Sample, Standing, counts_of, rows_of }
+import ./profile { Profile, Sample, Standing, counts_of }
 import ./scores { Scale, Score }
 import ./shares { is_unit_for, product_of_runs, score_of }
 import ./trials { Trials }
@@ -101,17 +101,13 @@ internal fn Margin.share(self, scale: Scale) -> F64 {
 
 // Our share, less their best-case share, is more than the margin. Both sides are multiplied by the
 // number of targets, and squared.
-pub spec fn is_clearly_ahead(
-  ours: [Trials],
-  theirs: [Trials],
-  budget: Int,
-  strictness: F64,
-) -> Bool {
+pub spec fn is_clearly_ahead(ours: Profile, theirs: Profile, budget: Int, strictness: F64) -> Bool {
   opaque
 
-  unit = product_of_runs(ours + theirs)
-  lead = score_of(ours, unit, budget, :recorded) - score_of(theirs, unit, budget, :best_case)
-  variance = sum_of(variances(rows_of(ours), rows_of(theirs), budget))
+  unit = product_of_runs(ours.trials + theirs.trials)
+  lead = score_of(ours.trials, unit, budget, :recorded)
+    - score_of(theirs.trials, unit, budget, :best_case)
+  variance = sum_of(variances(ours, theirs, budget))
   lead > 0
     and is_above(
       squared(Ratio { above: lead, below: unit }),
@@ -119,10 +115,11 @@ pub spec fn is_clearly_ahead(
     )
 }
 
-spec fn variances(ours: [[Trials]], theirs: [[Trials]], budget: Int) -> [Ratio] {
-  if ours.size != theirs.size { return [] }
-  range_list(0, ours.size)
-    .map(at => variance_of(counts_of(ours[at], budget), counts_of(theirs[at], budget)))
+// One for each problem.
+spec fn variances(ours: Profile, theirs: Profile, budget: Int) -> [Ratio] {
+  range_list(0, ours.summaries.size).map(
+    at => variance_of(counts_of(ours.row_at(at), budget), counts_of(theirs.row_at(at), budget))
+  )
 }
 
 // The variance of the pooled counts, with m + n - 1 as its divisor, times 1/m + 1/n.

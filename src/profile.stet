@@ -1,9 +1,9 @@
 // One solver's results on every problem.
 
-part curves, proofs/curves, samples
+part curves, proofs/curves, rows, samples
 
 import ./fractions { is_fraction, rounded }
-import ./refusals { Pairing, Refusal, cover }
+import ./refusals { Pairing, Refusal, cover, have_own_names }
 import ./runs { Effort, Outcome, Run }
 import ./scores { Scale, Score }
 import ./shares { any_unit_gives_the_share, is_unit_for, part_of, score_of, share_of }
@@ -19,6 +19,7 @@ pub type Profile {
   // One for each problem and gap, in the order that they were given.
   pub readonly trials: List<Trials>,
 } where trials.size > 0
+  claim are_in_rows(@trials, @summaries)
 
 // How a solver's runs on a problem ended, and how many of their points didn't count.
 pub data Summary {
@@ -53,6 +54,8 @@ internal fn Profile.new(
   targets: Map<Text, Targets>,
   gaps: [Gap],
 ) -> Profile fails Refusal {
+  proved require have_own_names(problems)
+
   claim succeeds == cover(runs, problems)
   claim if succeeds {
     result.solver == solver and result.tells_of(runs, problems, targets, gaps)
@@ -79,6 +82,19 @@ internal fn Profile.new(
       trials.push(Trials(problem.name, problem.goal, gap, target, repeats))
     }
   }
+
+  Profile { solver, summaries, trials }
+}
+
+internal fn Profile.from_rows(
+  solver: Str,
+  take summaries: List<Summary>,
+  take trials: List<Trials>,
+) -> Profile {
+  proved require are_in_rows(trials, summaries)
+
+  claim result.solver == solver
+  claim identical(result.summaries, summaries) and identical(result.trials, trials)
 
   Profile { solver, summaries, trials }
 }
@@ -128,18 +144,6 @@ pub fn Profile.tally(self, budget: Effort) -> Tally {
     undecided: @trials.sum(trials => trials.undecided_at(budget)),
     share: scale.share(reached),
     best_case_share: scale.share(reached.add(undecided)),
-  }
-}
-
-// Keeps the problems at these positions.
-internal fn Profile.only(self, kept: [Size]) -> Profile {
-  claim result.keeps(self, kept)
-
-  gaps = @trials.size / @summaries.size
-  Profile {
-    solver: @solver,
-    summaries: kept.map(at => @summaries[at]),
-    trials: kept.flat_map(at => copy @trials[at * gaps..(at + 1) * gaps]),
   }
 }
 
@@ -294,42 +298,6 @@ pub spec fn Profile.is_part_of(self, whole: Profile, problems: [Str]) -> Bool {
   @solver == whole.solver
     and identical(@summaries, whole.summaries.filter(summary => problems.has(summary.problem)))
     and identical(@trials, whole.trials.filter(trials => problems.has(trials.problem)))
-}
-
-// It has the whole profile's summaries at these positions, and their rows of trials.
-internal spec fn Profile.keeps(self, whole: Profile, kept: [Size]) -> Bool {
-  @solver == whole.solver
-    and @summaries.size == kept.size
-    and (every at, position in kept {
-      position < whole.summaries.size and identical(@summaries[at], whole.summaries[position])
-    })
-    and identical(@trials, rows_at(whole.trials, whole.gap_count(), kept))
-}
-
-internal spec fn Profile.gap_count(self) -> Int {
-  if @summaries.size == 0 { 0 } else { @trials.size / @summaries.size }
-}
-
-internal spec fn rows_at(all: [Trials], width: Int, kept: [Size]) -> [Trials] {
-  kept.flat_map(at => row_at(all, width, at))
-}
-
-internal spec fn row_at(all: [Trials], width: Int, at: Int) -> [Trials] {
-  if 0 <= at * width <= (at + 1) * width <= all.size {
-    all[at * width..(at + 1) * width]
-  } else {
-    []
-  }
-}
-
-// Each summary's problem fills one row of the trials.
-internal spec fn Profile.is_in_rows(self) -> Bool {
-  opaque
-
-  width = @gap_count()
-  width > 0
-    and @trials.size == @summaries.size * width
-    and every at, trials in @trials { @summaries.get(at / width)?.problem == trials.problem }
 }
 
 pub spec fn Profile.summarizes(self, runs: [Run], problems: [Problem]) -> Bool {

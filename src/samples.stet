@@ -24,19 +24,14 @@ internal data Standing {
 }
 
 internal fn Profile.standing_at(self, budget: Effort, scale: Scale) -> Standing {
-  claim if scale.target.value() > 0 { result.tells_of(@trials, scale.target.value(), budget) }
+  claim if scale.target.value() > 0 { result.tells_of(self, scale.target.value(), budget) }
 
   Standing {
     score: scores.total(@scores_at(budget, scale)),
     best_case: scores.total(@best_case_scores_at(budget, scale)),
-    samples: @rows().map(row => sample_of(row, budget, scale)),
+    samples: List.filled_by(@summaries.size, problem => sample_of(@row(problem), budget, scale)),
   }
 }
-
-// The trials of each problem in turn.
-fn Profile.rows(self) -> List<[Trials]> { @trials.chunks_by(problem_of) }
-
-fn problem_of(trials: Trials) -> Text { trials.problem }
 
 fn sample_of(row: [Trials], budget: Effort, scale: Scale) -> Sample {
   claim if scale.target.value() > 0 { result.tells_of(row, scale.target.value(), budget) }
@@ -65,7 +60,8 @@ internal data Change {
 // All that changes a standing after a budget of 0.
 internal fn Profile.changes(self) -> List<Change> {
   var changes = List<Change>()
-  for problem, row in @rows() {
+  for problem in 0..@summaries.size {
+    row = @row(problem)
     for run in 0..row[0].outcomes.size {
       // A run's successes all come before its cutoff, so a success's position is the count before
       // it. Which target an event is for doesn't matter here.
@@ -96,8 +92,6 @@ internal fn Standing.apply(edit self, change: Change) {
 
 // The claims are written in terms of these definitions.
 
-pub spec fn rows_of(all: [Trials]) -> [[Trials]] { all.chunks_by(problem_of) }
-
 // How many of a problem's targets each run has reached.
 pub spec fn counts_of(row: [Trials], budget: Int) -> [Int] {
   first = row.first() else return []
@@ -116,9 +110,9 @@ internal spec fn Sample.tells_of(self, row: [Trials], unit: Int, budget: Int) ->
     and @squares == counts.sum(count => count * count)
 }
 
-internal spec fn Standing.tells_of(self, all: [Trials], unit: Int, budget: Int) -> Bool {
-  @score.value() == score_of(all, unit, budget, :recorded)
-    and @best_case.value() == score_of(all, unit, budget, :best_case)
-    and @samples.size == rows_of(all).size
-    and every at, row in rows_of(all) { @samples[at].tells_of(row, unit, budget) }
+internal spec fn Standing.tells_of(self, profile: Profile, unit: Int, budget: Int) -> Bool {
+  @score.value() == score_of(profile.trials, unit, budget, :recorded)
+    and @best_case.value() == score_of(profile.trials, unit, budget, :best_case)
+    and @samples.size == profile.summaries.size
+    and every problem, sample in @samples { sample.tells_of(profile.row_at(problem), unit, budget) }
 }

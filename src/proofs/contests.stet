@@ -18,18 +18,18 @@ proof fn the_verdict_is_true(
   spec unit = scale.target.value()
   spec ours = standings[first]
   spec theirs = standings[second]
-  spec our_trials = comparison.profiles[first].trials
-  spec their_trials = comparison.profiles[second].trials
+  spec our_profile = comparison.profiles[first]
+  spec their_profile = comparison.profiles[second]
 
-  require is_unit_for(our_trials, unit), is_unit_for(their_trials, unit)
-  require ours.tells_of(our_trials, unit, budget), theirs.tells_of(their_trials, unit, budget)
+  require is_unit_for(our_profile.trials, unit), is_unit_for(their_profile.trials, unit)
+  require ours.tells_of(our_profile, unit, budget), theirs.tells_of(their_profile, unit, budget)
   require margin.is_for(ours.samples, theirs.samples, strictness)
 
   claim margin.is_passed_by(ours.score.value() - theirs.best_case.value())
-    == is_clearly_ahead(our_trials, their_trials, budget, strictness)
+    == is_clearly_ahead(our_profile, their_profile, budget, strictness)
 
   a_margin_gives_the_verdict(
-    margin, ours, our_trials, theirs, their_trials, unit, budget, strictness,
+    margin, ours, our_profile, theirs, their_profile, unit, budget, strictness,
   )
 }
 
@@ -46,7 +46,7 @@ proof fn an_ending_is_within_bounds(all: [Trials], counts: [Int], unit: Int, bud
 proof fn a_clear_winner_is_ahead(first: Profile, second: Profile, budget: Int, strictness: F64) {
   require first.trials.size == second.trials.size
 
-  claim if is_clearly_ahead(first.trials, second.trials, budget, strictness) {
+  claim if is_clearly_ahead(first, second, budget, strictness) {
     is_exactly_ahead(first, second, budget) and first.share_by(budget) >= second.share_by(budget)
   }
 

@@ -219,46 +219,46 @@ proof fn scaling_keeps_order(a: Int, b: Int, factor: Int) {
   claim (a > b) == (a * factor > b * factor)
 }
 
-proof fn rows_share_the_unit(all: [Trials], unit: Int, budget: Int) {
-  require is_unit_for(all, unit)
+proof fn rows_share_the_unit(profile: Profile, unit: Int, budget: Int) {
+  require is_unit_for(profile.trials, unit)
 
-  claim every row in rows_of(all) {
-    counts_of(row, budget).size > 0 and unit % counts_of(row, budget).size == 0
+  claim every at in 0..profile.summaries.size {
+    runs = counts_of(profile.row_at(at), budget).size
+    runs > 0 and unit % runs == 0
   }
 }
 
 internal proof fn a_margin_gives_the_verdict(
   margin: Margin,
   ours: Standing,
-  our_trials: [Trials],
+  first: Profile,
   theirs: Standing,
-  their_trials: [Trials],
+  second: Profile,
   unit: Int,
   budget: Int,
   strictness: F64,
 ) {
-  require is_unit_for(our_trials, unit), is_unit_for(their_trials, unit)
-  require ours.tells_of(our_trials, unit, budget), theirs.tells_of(their_trials, unit, budget)
+  require is_unit_for(first.trials, unit), is_unit_for(second.trials, unit)
+  require ours.tells_of(first, unit, budget), theirs.tells_of(second, unit, budget)
   require margin.is_for(ours.samples, theirs.samples, strictness)
 
   spec lead = ours.score.value() - theirs.best_case.value()
 
-  claim margin.is_passed_by(lead) == is_clearly_ahead(our_trials, their_trials, budget, strictness)
+  claim margin.is_passed_by(lead) == is_clearly_ahead(first, second, budget, strictness)
 
-  (our_rows, their_rows) = (rows_of(our_trials), rows_of(their_trials))
-  (ratios, decimal) = (variances(our_rows, their_rows, budget), as_decimal(strictness))
+  (ratios, decimal) = (variances(first, second, budget), as_decimal(strictness))
   divisor = margin.divisor.value()
-  rows_share_the_unit(our_trials, unit, budget)
-  rows_share_the_unit(their_trials, unit, budget)
+  rows_share_the_unit(first, unit, budget)
+  rows_share_the_unit(second, unit, budget)
   prove every at, term in margin.terms {
     stands_for(term.weight.value() * term.spread, ratios[at], factor_of(decimal, unit, divisor))
   } by {
     a_term_stands_for_a_variance(
       term,
       ours.samples[at],
-      our_rows[at],
+      first.row_at(at),
       theirs.samples[at],
-      their_rows[at],
+      second.row_at(at),
       unit,
       budget,
       decimal,
@@ -268,12 +268,12 @@ internal proof fn a_margin_gives_the_verdict(
 
   a_total_stands_for_a_sum(margin.terms, ratios, factor_of(decimal, unit, divisor))
 
-  product = product_of_runs(our_trials + their_trials)
-  shares.product_is_a_unit(our_trials + their_trials)
-  shares.scores_are_in_proportion(our_trials, unit, product, budget, :recorded)
-  shares.scores_are_in_proportion(their_trials, unit, product, budget, :best_case)
-  other_lead = score_of(our_trials, product, budget, :recorded)
-    - score_of(their_trials, product, budget, :best_case)
+  product = product_of_runs(first.trials + second.trials)
+  shares.product_is_a_unit(first.trials + second.trials)
+  shares.scores_are_in_proportion(first.trials, unit, product, budget, :recorded)
+  shares.scores_are_in_proportion(second.trials, unit, product, budget, :best_case)
+  other_lead = score_of(first.trials, product, budget, :recorded)
+    - score_of(second.trials, product, budget, :best_case)
   any_unit_gives_the_verdict(
     lead,
     unit,

@@ -1,29 +1,13 @@
-// Why every profile lists the same targets in the same order, and why narrowing by their positions
-// keeps just the named problems.
+// Why narrowing by their positions keeps just the named problems.
 
 part of comparison
-
-proof fn lists_follow_the_problems(
-  profile: Profile,
-  other: Profile,
-  runs: [Run],
-  problems: [Problem],
-  targets: Map<Text, Targets>,
-  gaps: [Gap],
-) {
-  require is_from_its_runs(profile, problems, runs, targets, gaps)
-  require is_from_its_runs(other, problems, runs, targets, gaps)
-  require have_own_names(problems)
-
-  claim list_the_same_problems(profile, other) and is_laid_out_like(profile, other)
-}
 
 proof fn the_index_has_every_problem(comparison: Comparison, name: Str) {
   claim comparison.has_problem(name) == comparison.positions.has(name)
 
   spec first = comparison.profiles[0]
   if comparison.positions.get(name) is some(at) {
-    prove first.trials[at * first.gap_count()].problem == name
+    prove first.trials[at * width_of(first.trials, first.summaries)].problem == name
   }
 }
 
@@ -47,13 +31,13 @@ proof fn keeping_leaves_a_part(
   kept: [Size],
   names: [Str],
 ) {
-  require narrowed.keeps(whole, kept), is_laid_out_like(whole, first)
+  require keeps(narrowed, whole, kept), whole.has_the_rows_of(first)
   require are_positions_of(kept, names, first.summaries)
 
   claim narrowed.is_part_of(whole, names)
 
   kept_summaries_are_the_named(narrowed.summaries, whole.summaries, kept, names)
-  kept_rows_are_the_named(whole.trials, whole.gap_count(), whole.summaries.size, kept, names)
+  kept_rows_are_the_named(whole, whole.summaries.size, kept, names)
 }
 
 proof fn kept_summaries_are_the_named(
@@ -74,13 +58,10 @@ proof fn kept_summaries_are_the_named(
 }
 
 // This is about the first `count` rows.
-proof fn kept_rows_are_the_named(
-  all: [Trials],
-  width: Int,
-  count: Int,
-  kept: [Size],
-  names: [Str],
-) {
+proof fn kept_rows_are_the_named(whole: Profile, count: Int, kept: [Size], names: [Str]) {
+  spec all = whole.trials
+  spec width = width_of(all, whole.summaries)
+
   require width > 0, count >= 0, count * width <= all.size
   require are_ascending(kept), every position in kept { position < count }
   require every at in 0..count * width {
@@ -90,15 +71,15 @@ proof fn kept_rows_are_the_named(
   decreases count
 
   claim identical(
-    rows_at(all, width, kept),
+    rows_at(whole, kept),
     all[..count * width].filter(trials => names.has(trials.problem)),
   )
 
   if count > 0 {
     spec last = count - 1
-    spec row = row_at(all, width, last)
+    spec row = whole.row_at(last)
     spec before = if kept.last() == last { kept.size - 1 } else { kept.size }
-    kept_rows_are_the_named(all, width, last, kept[..before], names)
+    kept_rows_are_the_named(whole, last, kept[..before], names)
     if before < kept.size {
       filter_all(row, trials => names.has(trials.problem))
     } else {
@@ -107,36 +88,31 @@ proof fn kept_rows_are_the_named(
   }
 }
 
-proof fn keeping_keeps_the_layout(
+proof fn a_part_has_the_named_problems(narrowed: Profile, whole: Profile, names: [Str], name: Str) {
+  require narrowed.is_part_of(whole, names)
+  require every each in names { whole.summaries.any(summary => summary.problem == each) }
+
+  claim names.has(name) == narrowed.summaries.any(summary => summary.problem == name)
+}
+
+proof fn keeping_keeps_the_rows_alike(
   narrowed: Profile,
   whole: Profile,
   narrowed_first: Profile,
   first: Profile,
   kept: [Size],
 ) {
-  require narrowed.keeps(whole, kept), narrowed_first.keeps(first, kept), are_ascending(kept)
-  require list_the_same_problems(whole, first), is_laid_out_like(whole, first), first.is_in_rows()
+  require keeps(narrowed, whole, kept), keeps(narrowed_first, first, kept)
+  require whole.has_the_rows_of(first)
 
-  claim list_the_same_problems(narrowed, narrowed_first)
-  claim is_laid_out_like(narrowed, narrowed_first)
-
-  kept_rows_follow_their_summaries(narrowed, whole, kept)
-  kept_rows_follow_their_summaries(narrowed_first, first, kept)
-}
-
-proof fn kept_rows_follow_their_summaries(narrowed: Profile, whole: Profile, kept: [Size]) {
-  require narrowed.keeps(whole, kept), whole.is_in_rows()
-
-  claim narrowed.is_in_rows() and narrowed.gap_count() == whole.gap_count()
-
-  kept_rows_are_whole(whole, kept)
+  claim narrowed.has_the_rows_of(narrowed_first)
 }
 
 proof fn kept_rows_are_whole(whole: Profile, kept: [Size]) {
-  require whole.is_in_rows(), every position in kept { position < whole.summaries.size }
+  require every position in kept { position < whole.summaries.size }
 
-  spec width = whole.gap_count()
-  spec rows = rows_at(whole.trials, width, kept)
+  spec width = width_of(whole.trials, whole.summaries)
+  spec rows = rows_at(whole, kept)
 
   claim rows.size == kept.size * width
   claim every at, trials in rows {
@@ -145,7 +121,7 @@ proof fn kept_rows_are_whole(whole: Profile, kept: [Size]) {
 
   if kept.last() is some(last) {
     spec before = kept.size - 1
-    spec row = row_at(whole.trials, width, last)
+    spec row = whole.row_at(last)
     kept_rows_are_whole(whole, kept[..before])
     prove every trials in row { trials.problem == whole.summaries[last].problem }
   }
