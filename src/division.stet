@@ -27,37 +27,75 @@ pub fn Comparison.divide(self, budget: Effort, minimum_turn: Effort = 0) -> Divi
   // Whatever the budget, nobody is paused for another before the minimum.
   claim every at in 1..result.turns.size { result.turns[at - 1].effort >= minimum_turn }
 
-  var mixed = Plan(@profiles, @target_count(), budget, minimum_turn)
-  mixed.fill()
-  greedy = @division_of(mixed)
-  shares = @profiles.map(profile => profile.tally(budget).share)
-  best = shares.find_max_by(share => share) else panic("a comparison has a solver")
-  if greedy.share >= shares[best] { return greedy }
+  if budget < minimum_turn {
+    @divide_below_the_minimum(budget)
+  } else {
+    @divide_greedily(budget, minimum_turn)
+  }
+}
 
-  // The plan compares floats, so it can miss that a solver does very slightly better alone. It also
-  // has no turns if the budget is below the minimum, though a solver alone is paused for nobody.
-  shortest = min(minimum_turn, budget)
-  var alone = Plan(@profiles, @target_count(), budget, shortest)
-  if @profiles[best].last_success_by(budget) is some(effort) {
-    alone.give(best, max(effort, shortest))
+// No step fits in a budget that's below the minimum turn. But a division mustn't do worse than one
+// solver alone, and a lone solver is paused for nobody, so the best one has the whole budget.
+fn Comparison.divide_below_the_minimum(self, budget: Effort) -> Division {
+  claim @is_sound_division(result, budget)
+  claim result.turns.size <= 1 and every turn in result.turns { turn.effort == budget }
+
+  (best, share) = @best_alone(budget)
+  if share == 0.0 {
+    proof joining_others_never_shares_less(@profiles, [], best)
+    return @division_of([], budget)
   }
 
-  division = @division_of(alone)
-  proof joining_others_never_shares_less(@profiles, division.turns, best)
-  proof covering_its_successes_keeps_the_share(
-    @profiles[best],
-    budget,
-    effort_in(division.turns, @profiles[best].solver),
-  )
+  @one_turn(best, budget, budget)
+}
 
+fn Comparison.divide_greedily(self, budget: Effort, minimum_turn: Effort) -> Division {
+  proved require minimum_turn <= budget
+
+  claim @is_sound_division(result, budget)
+  claim every turn in result.turns { turn.effort >= minimum_turn }
+
+  var plan = Plan(@profiles, @target_count(), budget, minimum_turn)
+  plan.fill()
+  greedy = @division_of(plan.turns, plan.unspent)
+  (best, share) = @best_alone(budget)
+  if greedy.share >= share { return greedy }
+
+  // The plan compares floats, so it can miss that a solver does very slightly better alone.
+  needed = @profiles[best].last_success_by(budget) else panic("only a success gives a share")
+  effort = max(needed, minimum_turn)
+  proof covering_its_successes_keeps_the_share(@profiles[best], budget, effort)
+  @one_turn(best, effort, budget)
+}
+
+// The position of the first solver that has the largest share at this budget, and that share.
+fn Comparison.best_alone(self, budget: Effort) -> (Size, F64) {
+  claim result.0 < @profiles.size and result.1 == @profiles[result.0].share_by(budget)
+  claim every profile in @profiles { profile.share_by(budget) <= result.1 }
+
+  shares = @profiles.map(profile => profile.tally(budget).share)
+  best = shares.find_max_by(share => share) else panic("a comparison has a solver")
+  (best, shares[best])
+}
+
+fn Comparison.one_turn(self, solver: Size, effort: Effort, budget: Effort) -> Division {
+  proved require solver < @profiles.size and effort <= budget
+
+  claim result.turns.size == 1 and result.turns[0].effort == effort
+  claim result.unspent == budget - effort
+  claim result.share == joint_share_of(@profiles, result.turns)
+  claim result.share >= @profiles[solver].share_by(effort)
+
+  division = @division_of([Turn { solver: @profiles[solver].solver, effort }], budget - effort)
+  proof joining_others_never_shares_less(@profiles, division.turns, solver)
   division
 }
 
-fn Comparison.division_of(self, plan: Plan) -> Division {
-  claim identical(result.turns, plan.turns) and result.unspent == plan.unspent
+fn Comparison.division_of(self, turns: [Turn], unspent: Effort) -> Division {
+  claim identical(result.turns, turns) and result.unspent == unspent
   claim result.share == joint_share_of(@profiles, result.turns)
 
-  var division = Division { turns: plan.turns, unspent: plan.unspent, share: 0.0 }
+  var division = Division { turns, unspent, share: 0.0 }
   division.share = @joint_share(division)
   division
 }
@@ -104,6 +142,13 @@ fn Comparison.joint_share(self, division: Division) -> F64 {
 }
 
 // The claims are written in terms of these definitions.
+
+// It accounts for the whole budget, has the share of its turns, and matches any one solver.
+spec fn Comparison.is_sound_division(self, division: Division, budget: Int) -> Bool {
+  division.turns.sum(turn => turn.effort) + division.unspent == budget
+    and division.share == joint_share_of(@profiles, division.turns)
+    and every profile in @profiles { division.share >= profile.share_by(budget) }
+}
 
 // The mean, over the targets, of the chance that not all the solvers miss.
 pub spec fn joint_share_of(profiles: [Profile], turns: [Turn]) -> F64 {

@@ -114,7 +114,7 @@ fn Plan.chosen_offers(self) -> List<Offer> {
   taken
 }
 
-internal fn Plan.give(edit self, solver: Size, effort: Effort) {
+fn Plan.give(edit self, solver: Size, effort: Effort) {
   proved require effort <= @unspent
   proved require effort >= @minimum_turn or @is_running(solver)
 
@@ -178,7 +178,7 @@ fn Plan.offers(self) -> Offers? {
   Offers { fastest: try fastest, largest: try largest }
 }
 
-// A turn that takes no effort has an infinite rate. Between equal rates, the larger gain wins.
+// A step that takes no effort has an infinite rate. Between equal rates, the larger gain wins.
 fn Offer.beats(self, other: Offer?) -> Bool {
   rival = other else return @gain > 0.0
 

@@ -134,7 +134,7 @@ test "rounding never chooses between plans that the model finds equally good" (s
     targets = study.targets()
     comparison = compared(study)
 
-    // At these budgets, the quick turns can crowd out a slow one.
+    // At these budgets, the quick steps can crowd out a slow one.
     for budget in horizon - 1..=horizon + 1 {
       expect comparison.divide(budget) == study.divide(targets, budget, horizon)
     }

@@ -9,7 +9,7 @@ test "effort goes first where it reaches the most for the least, and a solver ca
   expect (division.effort_for("a"), division.effort_for("b")) == (60, 10)
 }
 
-test "a turn that doesn't fit is passed over for one that does" {
+test "a step that doesn't fit is passed over for one that does" {
   runs = across("a", [1, none, none, none, none])
     + across("b", [none, 10, 10, 10, none])
     + across("c", [none, none, none, none, 9])
@@ -69,14 +69,14 @@ test "a cheap gain isn't taken if it would crowd out the best single solver" {
   expect turns_of(division) == [("thorough", 100)] and division.share == 0.75
 }
 
-test "the cheap turns that leave room for a large one are kept" {
+test "the cheap steps that leave room for a large one are kept" {
   runs = across("cheap", [1, 6, none, none, none]) + across("thorough", [none, none, 100, 100, 100])
   division = compare_on_zero(runs).divide(102)
   expect turns_of(division) == [("cheap", 1), ("thorough", 100)]
   expect (division.unspent, division.share) == (1, 0.8)
 }
 
-test "nothing follows a large turn that was taken out of order" {
+test "nothing follows a large step that was taken out of order" {
   runs = across("cheap", [3, 3, none, none, none, none, none, none])
     + across("slow", [none, none, 2, none, none, none, none, none])
     + across("thorough", [none, none, none, 9, 9, 9, 9, 9])
@@ -103,7 +103,7 @@ test "of two best single solvers, the first name goes first" {
   expect turns_of(compare_on_zero(runs).divide(100)) == [("x", 100)]
 }
 
-test "rounding doesn't break a tie between turns" {
+test "rounding doesn't break a tie between steps" {
   // As floats, ten tenths add up to less than one, and nine ninths to more.
   (many, one) = each(("a", "b"), ("b", "a"))
   runs = List.filled(each(9, 10, 100_000), solving(many, "p", 5)) + [solving(one, "p", 5)]

@@ -366,8 +366,8 @@ fn Divider.after(take self, solver: Int, effort: Effort) -> Divider {
   self
 }
 
-// The next turn has the best rate, then the largest gain, then the first name.
-fn Divider.after_fastest_turn(self) -> Divider? {
+// The next step has the best rate, then the largest gain, then the first name.
+fn Divider.after_fastest_step(self) -> Divider? {
   before = @score()
   var chosen = 0, effort = 1, gain = 0
   for solver in 0..@solvers.size {
@@ -384,8 +384,8 @@ fn Divider.after_fastest_turn(self) -> Divider? {
   if gain == 0 { none } else { @after(chosen, effort) }
 }
 
-// The next turn has the largest gain, then the first name, then the least effort.
-fn Divider.after_largest_turn(self) -> Divider {
+// The next step has the largest gain, then the first name, then the least effort.
+fn Divider.after_largest_step(self) -> Divider {
   var chosen = 0, effort = 0, score = @score()
   for solver in 0..@solvers.size {
     for extra in @steps_for(solver) {
@@ -424,8 +424,8 @@ pub fn Study.divide(
 
   alone = List.filled_by(@solvers.size, solver => divider.after(solver, budget))
   var shortcuts = List<Divider>()
-  while divider.after_fastest_turn() is some(next) {
-    shortcuts.push(divider.after_largest_turn())
+  while divider.after_fastest_step() is some(next) {
+    shortcuts.push(divider.after_largest_step())
     divider = next
   }
 

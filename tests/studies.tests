@@ -28,7 +28,7 @@ pub fn study_from(seed: u64) -> Study {
 }
 
 // A study in which each solver solves a few problems at once, so that a division has to choose
-// between large turns and small ones.
+// between large steps and small ones.
 pub fn lumpy_study_from(seed: u64) -> Study {
   var rng = random.new(seed)
   problems = List.filled_by(12, at => Problem { name: "p{at}" })
