@@ -29,10 +29,14 @@ pub fn derive(problem: Problem, runs: [Run], gaps: [Gap]) -> Targets? {
   claim if result is some(targets) { targets.values.size == gaps.size }
 
   goal = problem.goal
-  var best = try best_value(goal, runs)
-  baseline = problem.baseline else try median_start(goal, runs, best)
-  if problem.best_known is some(known) { best = better(goal, best, known) }
-  best = better(goal, best, baseline)
+  best_found = try best_value(goal, runs)
+
+  // A derived baseline goes by what the runs found, and `best_known` plays no part in it.
+  baseline = problem.baseline else try derived_baseline(goal, runs, best_found)
+
+  // A baseline that the user gave can beat everything else, and then every target is that baseline.
+  best_ever = better(goal, best_found, problem.best_known else best_found)
+  best = better(goal, best_ever, baseline)
 
   values = gaps.map(gap => goal.cost(part_way(goal.cost(best), goal.cost(baseline), gap)))
   Targets { best, baseline, values }
@@ -50,20 +54,28 @@ fn best_value(goal: Goal, runs: [Run]) -> F64? {
   solutions.min_by(point => goal.cost(point.value))?.value
 }
 
-// Of two middle values this takes the worse, so that the baseline is a value that some run had.
-fn median_start(goal: Goal, runs: [Run], best_found: F64) -> F64? {
+// The median of the runs' first values. If that's the best that any run found, it would leave no
+// room for targets, so the runs that start there are left out, unless they all do.
+fn derived_baseline(goal: Goal, runs: [Run], best_found: F64) -> F64? {
   claim (result is not none) == runs.any(run => run.history.any(point => counts(run, point)))
   claim if result is some(start) { was_found(runs, start) }
+  claim if result == best_found {
+    every run in runs {
+      every point in run.history {
+        if is_first(goal, run, point) { point.value == best_found }
+      }
+    }
+  }
 
   var starts = runs.filter_map(run => first_value(goal, run))
   starts.sort_by(value => goal.cost(value))
-  median = try starts.get(starts.size / 2)
-  if median != best_found { return median }
-
-  // Every target would be the best, so leave out the runs that start there, unless they all do.
-  worse = starts.filter(start => start != best_found)
-  worse.get(worse.size / 2) else median
+  median_start = try median(starts)
+  if median_start != best_found { return median_start }
+  median(starts.filter(start => start != best_found)) else median_start
 }
+
+// Of two middle values this takes the worse, so that the baseline is a value that some run had.
+fn median(best_first: [F64]) -> F64? { try best_first.get(best_first.size / 2) }
 
 fn first_value(goal: Goal, run: Run) -> F64? {
   claim (result is not none) == run.history.any(point => counts(run, point))
@@ -109,17 +121,37 @@ pub spec fn are_sound(targets: Targets, problem: Problem, runs: [Run]) -> Bool {
 // Unless the user gave it, the baseline is worse than the best whenever some run's first value is.
 // That goes for the best that a run found too, so a best known value can't make the only room.
 pub spec fn leave_room(targets: Targets, problem: Problem, runs: [Run]) -> Bool {
-  goal = problem.goal
-  problem.baseline is not none or every run in runs {
+  if problem.baseline is none {
+    has_room_to_the_best(targets, problem.goal, runs)
+      and has_room_to_the_best_found(targets, problem.goal, runs)
+  }
+}
+
+spec fn has_room_to_the_best(targets: Targets, goal: Goal, runs: [Run]) -> Bool {
+  every run in runs {
     every point in run.history {
-      if is_first(goal, run, point) {
-        (is_no_worse(goal, point.value, targets.best)
-            or not is_no_worse(goal, targets.baseline, targets.best))
-          and (is_unbeaten(goal, runs, point.value)
-            or not is_unbeaten(goal, runs, targets.baseline))
+      if is_first(goal, run, point) and is_worse(goal, point.value, targets.best) {
+        is_worse(goal, targets.baseline, targets.best)
       }
     }
   }
+}
+
+spec fn has_room_to_the_best_found(targets: Targets, goal: Goal, runs: [Run]) -> Bool {
+  every run in runs {
+    every point in run.history {
+      if is_first(goal, run, point) and is_beaten(goal, runs, point.value) {
+        is_beaten(goal, runs, targets.baseline)
+      }
+    }
+  }
+}
+
+spec fn is_worse(goal: Goal, value: F64, other: F64) -> Bool { not is_no_worse(goal, value, other) }
+
+// Some run found a better value.
+spec fn is_beaten(goal: Goal, runs: [Run], value: F64) -> Bool {
+  not is_unbeaten(goal, runs, value)
 }
 
 // Of a run's valid points at its first effort, the best is its first.

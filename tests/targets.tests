@@ -1,4 +1,4 @@
-import profiles { Finite, Gap, Goal, Problem, compare }
+import profiles { Finite, Gap, Goal, Outcome, Problem, Run, compare }
 import random { Rng }
 import ./helpers { run_of }
 import ./model { by_hand }
@@ -39,6 +39,17 @@ type Digits = Int where -1_000_000_000 <= it <= 1_000_000_000
 type Power = Int where -290 <= it <= 290
 type TenThousandths = Int where 0 <= it <= 10_000
 
+// The float just past this one, on the side that's worse by the goal.
+fn next_worse(goal: Goal, value: F64) -> F64 {
+  value.nextafter(if goal is :minimize { F64.infinity() } else { -F64.infinity() })
+}
+
+// The outcomes of two runs: one that lands on the target, and one that's a float short of it.
+fn outcomes_around(target: F64, problem: Problem, others: [Run], gap: Gap) -> List<Outcome> {
+  near = [target, next_worse(problem.goal, target)].map(value => run_of("a", "p", [(5, value)]))
+  compare([problem], others + near, [gap]).profiles[0].trials[0].outcomes[others.size..]
+}
+
 test "a value that's worked out by hand reaches its target, and the next worse float misses" (
   best: Digits,
   baseline: Digits,
@@ -48,22 +59,35 @@ test "a value that's worked out by hand reaches its target, and the next worse f
   goal: Goal = if best <= baseline { :minimize } else { :maximize }
   (end, start) = (F64.from_decimal(best, power), F64.from_decimal(baseline, power))
   target = F64.from_decimal(10_000 * best + gap * (baseline - best), power - 4)
-  worse = target.nextafter(if goal is :minimize { F64.infinity() } else { -F64.infinity() })
-
-  // The first three runs make the derived ends the same as the given ones, if those differ.
-  runs = List.filled(3, run_of("a", "p", [(1, start), (2, end)]))
-    + [run_of("a", "p", [(5, target)]), run_of("a", "p", [(5, worse)])]
-
-  derived = Problem { name: "p", goal }
   part: Gap = F64.from_decimal(gap, -4)
-  for problem in [derived, Problem { ..derived, best_known: end, baseline: start }] {
-    trials = compare([problem], runs, [part]).profiles[0].trials[0]
+  others = List.filled(3, run_of("a", "p", [(1, start), (2, end)]))
 
-    // If they're equal, the last run's value is the derived baseline, and a target can round to it.
-    rounds_to_worse = problem == derived and start == end and by_hand(end, worse, part) == worse
-    expect trials.outcomes[3..]
-      == [:reached(5), if rounds_to_worse { :reached(5) } else { :missed(100) }]
+  given = Problem { name: "p", goal, best_known: end, baseline: start }
+  expect outcomes_around(target, given, others, part) == [:reached(5), :missed(100)]
+
+  // The other runs make the derived ends the same as the given ones. The next test has equal ends.
+  if start != end {
+    expect outcomes_around(target, Problem { name: "p", goal }, others, part)
+      == [:reached(5), :missed(100)]
   }
+}
+
+test "where only one run starts a float short of the best, the target rounds to either end" (
+  best: Digits,
+  power: Power,
+  gap: TenThousandths,
+) {
+  goal = each(Goal.all)
+  end = F64.from_decimal(best, power)
+  part: Gap = F64.from_decimal(gap, -4)
+  others = List.filled(3, run_of("a", "p", [(1, end), (2, end)]))
+
+  // The median start is the best, so that run's value is the derived baseline.
+  baseline = next_worse(goal, end)
+  expect outcomes_around(end, Problem { name: "p", goal }, others, part) == [
+    :reached(5),
+    if by_hand(end, baseline, part) == baseline { :reached(5) } else { :missed(100) },
+  ]
 }
 
 // Some have every digit in use, some are tiny or huge, and some are whole numbers whose halfway
