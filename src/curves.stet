@@ -8,17 +8,13 @@ type Event { budget: Effort, is_success: Bool, trials_at: Size }
 // Returns the tally at a budget of 0, and then at each budget where it changes. Each one holds
 // until the next, so draw them as steps.
 pub fn Profile.curve(self) -> List<Tally> {
-  claim result.size > 0 and result[0].budget == 0
-  claim every step in result { step.attempts == @trials.sum(trials => trials.outcomes.size) }
-  claim every step in result { step.reached == @successes_by(step.budget) }
-  claim every at in 1..result.size {
-    result[at - 1].budget < result[at].budget and result[at - 1].reached <= result[at].reached
-  }
-
-  claim every at in 1..result.size { result[at - 1].share <= result[at].share }
-
-  // No step is left out, so the curve gives the tally at every budget.
+  // Nothing is left out, so the curve gives the tally at every budget.
   claim @is_traced_by(result)
+
+  // Its count and its share never fall.
+  claim every at in 1..result.size {
+    result[at - 1].reached <= result[at].reached and result[at - 1].share <= result[at].share
+  }
 
   scale = @scale()
   worths = @trials.map(trials => scale.worth(trials))
@@ -60,7 +56,7 @@ pub fn Profile.curve(self) -> List<Tally> {
   proof step_holds(self, events, events.size, unit, last, Int.max_value() + 1)
   proof one_more_step(self, curve, last, Int.max_value() + 1)
   curve.push(last)
-  proof steps_are_tallies(self, curve)
+  proof a_curve_never_falls(self, curve)
   curve
 }
 

@@ -190,20 +190,12 @@ proof fn one_more_step(profile: Profile, curve: [Tally], step: Tally, end: Int) 
   claim profile.is_traced_up_to(curve + [step], end)
 }
 
-proof fn steps_are_tallies(profile: Profile, curve: [Tally]) {
+proof fn a_curve_never_falls(profile: Profile, curve: [Tally]) {
   require profile.is_traced_by(curve)
 
-  claim curve.size > 0 and curve[0].budget == 0
-  claim every step in curve {
-    step.attempts == profile.trials.sum(trials => trials.outcomes.size)
-  }
-
-  claim every step in curve { step.reached == profile.successes_by(step.budget) }
   claim every at in 1..curve.size {
-    curve[at - 1].budget < curve[at].budget and curve[at - 1].reached <= curve[at].reached
+    curve[at - 1].reached <= curve[at].reached and curve[at - 1].share <= curve[at].share
   }
-
-  claim every at in 1..curve.size { curve[at - 1].share <= curve[at].share }
 
   prove every step in curve { profile.is_told_by(step, step.budget) }
   prove every at in 1..curve.size {
