@@ -2,9 +2,6 @@
 
 part of profile
 
-// The least budget at which an attempt counts as reached, or as undecided.
-type Event { budget: Effort, is_success: Bool, trials_at: Size }
-
 // Returns the tally at a budget of 0, and then at each budget where it changes. Each one holds
 // until the next, so draw them as steps.
 pub fn Profile.curve(self) -> List<Tally> {
@@ -21,28 +18,28 @@ pub fn Profile.curve(self) -> List<Tally> {
   var tally = @empty_tally(), score = scores.zero(), best_case = scores.zero()
   var curve = List<Tally>()
 
-  events = @events()
+  changes = @changes_by_budget()
   spec unit = scale.target.value()
   prove every at, trials in @trials { worths[at].value() == unit / trials.outcomes.size }
-  for at, event in events {
+  for at, change in changes {
     invariant tally.attempts == @trials.sum(trials => trials.outcomes.size)
-    invariant tally.reached == events[..at].count(each => each.is_success)
-    invariant tally.undecided == events[..at].count(each => not each.is_success)
-    invariant score.value() == events[..at].sum(each => @credit_for(each, unit, :recorded))
-    invariant best_case.value() == events[..at].sum(each => @credit_for(each, unit, :best_case))
-    invariant tally.budget == if at == 0 { 0 } else { events[at - 1].budget }
+    invariant tally.reached == changes[..at].count(each => each.is_success)
+    invariant tally.undecided == changes[..at].count(each => not each.is_success)
+    invariant score.value() == changes[..at].sum(each => @credit_for(each, unit, :recorded))
+    invariant best_case.value() == changes[..at].sum(each => @credit_for(each, unit, :best_case))
+    invariant tally.budget == if at == 0 { 0 } else { changes[at - 1].budget }
     invariant @is_traced_up_to(curve, tally.budget)
 
-    if event.budget > tally.budget {
+    if change.budget > tally.budget {
       step = tally.with_shares(scale, score, best_case)
-      proof step_holds(self, events, at, unit, step, event.budget)
-      proof one_more_step(self, curve, step, event.budget)
+      proof step_holds(self, changes, at, unit, step, change.budget)
+      proof one_more_step(self, curve, step, change.budget)
       curve.push(step)
-      tally.budget = event.budget
+      tally.budget = change.budget
     }
 
-    worth = worths[event.trials_at]
-    if event.is_success {
+    worth = worths[change.trials_at]
+    if change.is_success {
       tally.reached += 1
       score = score.add(worth)
     } else {
@@ -53,7 +50,7 @@ pub fn Profile.curve(self) -> List<Tally> {
   }
 
   last = tally.with_shares(scale, score, best_case)
-  proof step_holds(self, events, events.size, unit, last, Int.max_value() + 1)
+  proof step_holds(self, changes, changes.size, unit, last, Int.max_value() + 1)
   proof one_more_step(self, curve, last, Int.max_value() + 1)
   curve.push(last)
   proof a_curve_never_falls(self, curve)
@@ -75,29 +72,14 @@ fn Profile.empty_tally(self) -> Tally {
   }
 }
 
-// In order of budget.
-fn Profile.events(self) -> List<Event> {
+fn Profile.changes_by_budget(self) -> List<Change> {
   claim result.sorted((a, b) => a.budget < b.budget)
-  claim every event in result { event.trials_at < @trials.size }
-  claim is_permutation(result, events_of(@trials))
+  claim every change in result { change.trials_at < @trials.size }
+  claim is_permutation(result, changes_of(@trials))
 
-  var events = List<Event>()
-  for trials_at, trials in @trials {
-    events.append(trials.outcomes.filter_map(outcome => event_of(outcome, trials_at)))
-  }
-
-  events.sort_by_int(event => event.budget)
-  events
-}
-
-fn event_of(outcome: Outcome, trials_at: Size) -> Event? {
-  match outcome {
-    :reached(effort) => Event { budget: effort, is_success: true, trials_at }
-
-    // No budget is past a cutoff at the largest Int.
-    :cut_off(cutoff) => Event { budget: try cutoff.checked_add(1), is_success: false, trials_at }
-    :missed(_) => none
-  }
+  var changes = @changes()
+  changes.sort_by_int(change => change.budget)
+  changes
 }
 
 // The claims are written in terms of these definitions.

@@ -1,6 +1,6 @@
 // One solver's results on every problem.
 
-part curves, proofs/curves, rows, samples
+part changes, curves, proofs/curves, rows, samples
 
 import ./fractions { is_fraction, rounded }
 import ./refusals { Pairing, Refusal, cover, have_own_names }

@@ -7,37 +7,41 @@ import ./scores { Scale }
 
 internal type Race {
   strictness: Strictness,
-  steps: List<Step>,  // In order of budget.
-  taken: Size,
+  changes: List<SolverChange>,  // In order of budget.
+  applied: Size,
   standings: List<Standing>,
-  changed: List<List<Size>>,  // For each solver, the problem of each step that it has taken.
+  touched: List<List<Size>>,  // For each solver, the problem of each of its changes so far.
   duels: Map<(Size, Size), Duel>,
 }
 
-type Step { solver: Size, change: Change }
+type SolverChange { solver: Size, problem: Size, change: Change }
 
-// Whether one solver was clearly ahead of another when that was last asked. Most steps are by
+// Whether one solver was clearly ahead of another when that was last asked. Most changes are to
 // neither of them, and most pairs are seldom asked about, so a duel only catches up when it is.
 type Duel {
   margin: Margin,
   is_clear: Bool,
-  seen: (Size, Size),  // How many steps each of the two had taken.
+  seen: (Size, Size),  // How many changes each of the two had had.
 }
 
 // Starts at a budget of 0.
 internal fn Race.new(profiles: [Profile], scale: Scale, strictness: Strictness) -> Race {
-  var steps = List<Step>()
+  var changes = List<SolverChange>()
   for solver, profile in profiles {
-    steps.append(profile.changes().map(change => Step { solver, change }))
+    for change in profile.changes() {
+      // The standings that a race starts from already count those at 0.
+      if change.budget == 0 { continue }
+      changes.push(SolverChange { solver, problem: profile.problem_of(change.trials_at), change })
+    }
   }
 
-  steps.sort_by_int(step => step.change.budget)
+  changes.sort_by_int(next => next.change.budget)
   Race {
     strictness,
-    steps,
-    taken: 0,
+    changes,
+    applied: 0,
     standings: profiles.map(profile => profile.standing_at(0, scale)),
-    changed: profiles.map(_ => []),
+    touched: profiles.map(_ => []),
     duels: Map(),
   }
 }
@@ -65,16 +69,16 @@ internal fn Race.clear_span(
   }
 }
 
-// Takes every step up to this budget, and returns the last budget before the next step.
+// Applies every change up to this budget, and returns the last budget before the next one.
 fn Race.advance_to(edit self, budget: Effort) -> Effort {
   claim result >= budget
 
-  while @taken < @steps.size {
-    step = @steps[@taken]
-    if step.change.budget > budget { return step.change.budget - 1 }
-    @standings[step.solver].apply(step.change)
-    @changed[step.solver].push(step.change.problem)
-    @taken += 1
+  while @applied < @changes.size {
+    next = @changes[@applied]
+    if next.change.budget > budget { return next.change.budget - 1 }
+    @standings[next.solver].apply(next.problem, next.change)
+    @touched[next.solver].push(next.problem)
+    @applied += 1
   }
 
   Int.max_value()
@@ -91,14 +95,14 @@ fn Race.is_ahead_of_all(edit self, solver: Size) -> Bool {
 fn Race.is_ahead(edit self, solver: Size, rival: Size) -> Bool {
   ours = @standings[solver]
   theirs = @standings[rival]
-  seen = (@changed[solver].size, @changed[rival].size)
+  seen = (@touched[solver].size, @touched[rival].size)
   edit duel = @duels.get_or_insert_by((solver, rival), () => {
     margin = Margin(ours.samples, theirs.samples, @strictness)
     Duel { is_clear: margin.separates(ours.score, theirs.best_case), margin, seen }
   })
 
   if duel.seen != seen {
-    for problem in @changed[solver][duel.seen.0..] + @changed[rival][duel.seen.1..] {
+    for problem in @touched[solver][duel.seen.0..] + @touched[rival][duel.seen.1..] {
       duel.margin.update(problem, ours.samples[problem], theirs.samples[problem])
     }
 

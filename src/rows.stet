@@ -19,6 +19,9 @@ internal fn Profile.row(self, problem: Size) -> [Trials] {
   @trials[problem * gaps..(problem + 1) * gaps]
 }
 
+// The position of the problem whose row has these trials.
+internal fn Profile.problem_of(self, trials_at: Size) -> Size { trials_at / @gap_count() }
+
 // The claims are written in terms of these definitions.
 
 // No problem has two summaries, and each summary's problem fills one row of the trials.

@@ -7,6 +7,7 @@ part of profile
 internal data Sample {
   runs: Int,
   worth: Score,  // What one success is worth.
+  counts: List<Int>,
   reached: Int,  // The sum of the runs' counts.
   squares: Int,  // The sum of those counts' squares.
   undecided: Int,
@@ -47,44 +48,20 @@ fn sample_of(row: [Trials], budget: Effort, scale: Scale) -> Sample {
     reached: counts.sum(),
     squares: counts.sum(count => count * count),
     undecided: row.sum(trials => trials.undecided_at(budget)),
+    counts,
   }
 }
 
-// From this budget on, one more of a run's attempts counts as reached, or as undecided.
-internal data Change {
-  budget: Effort,
-  problem: Size,
-  count_before: Size?,  // The run's count, if this adds to it. Otherwise the attempt is undecided.
-}
-
-// All that changes a standing after a budget of 0.
-internal fn Profile.changes(self) -> List<Change> {
-  var changes = List<Change>()
-  for problem in 0..@summaries.size {
-    row = @row(problem)
-    for run in 0..row[0].outcomes.size {
-      // A run's successes all come before its cutoff, so a success's position is the count before
-      // it. Which target an event is for doesn't matter here.
-      var events = row.filter_map(trials => event_of(trials.outcomes[run], 0))
-      events.sort_by_int(event => event.budget)
-      for at, event in events {
-        if event.budget == 0 { continue }
-        count_before = if event.is_success { some(at) } else { none }
-        changes.push(Change { budget: event.budget, problem, count_before })
-      }
-    }
-  }
-
-  changes
-}
-
-internal fn Standing.apply(edit self, change: Change) {
-  edit sample = @samples[change.problem]
+// The change is to one of the runs on this problem.
+internal fn Standing.apply(edit self, problem: Size, change: Change) {
+  edit sample = @samples[problem]
   @best_case = @best_case.add(sample.worth)
-  if change.count_before is some(count) {
+  if change.is_success {
     @score = @score.add(sample.worth)
+    edit count = sample.counts[change.run]
     sample.reached += 1
     sample.squares += 2 * count + 1
+    count += 1
   } else {
     sample.undecided += 1
   }
