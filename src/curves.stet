@@ -31,10 +31,10 @@ pub fn Profile.curve(self) -> List<Tally> {
     invariant @is_traced_up_to(curve, tally.budget)
 
     if change.budget > tally.budget {
-      step = tally.with_shares(scale, score, best_case)
-      proof step_holds(self, changes, at, unit, step, change.budget)
-      proof one_more_step(self, curve, step, change.budget)
-      curve.push(step)
+      done = tally.with_shares(scale, score, best_case)
+      proof tally_holds(self, changes, at, unit, done, change.budget)
+      proof one_more_tally(self, curve, done, change.budget)
+      curve.push(done)
       tally.budget = change.budget
     }
 
@@ -50,8 +50,8 @@ pub fn Profile.curve(self) -> List<Tally> {
   }
 
   last = tally.with_shares(scale, score, best_case)
-  proof step_holds(self, changes, changes.size, unit, last, Int.max_value() + 1)
-  proof one_more_step(self, curve, last, Int.max_value() + 1)
+  proof tally_holds(self, changes, changes.size, unit, last, Int.max_value() + 1)
+  proof one_more_tally(self, curve, last, Int.max_value() + 1)
   curve.push(last)
   proof a_curve_never_falls(self, curve)
   curve
@@ -84,14 +84,14 @@ fn Profile.changes_by_budget(self) -> List<Change> {
 
 // The claims are written in terms of these definitions.
 
-// The steps start at 0 and go up, and each one is the tally at every budget until the next.
+// The budgets start at 0 and go up, and each tally is the true one at every budget until the next.
 pub spec fn Profile.is_traced_by(self, curve: [Tally]) -> Bool {
   @is_traced_up_to(curve, Int.max_value() + 1)
 }
 
 pub spec fn Profile.is_traced_up_to(self, curve: [Tally], end: Int) -> Bool {
   start_of(curve, 0, end) == 0
-    and every at, step in curve { @holds_until(step, start_of(curve, at + 1, end)) }
+    and every at, tally in curve { @holds_until(tally, start_of(curve, at + 1, end)) }
 }
 
 pub spec fn start_of(curve: [Tally], at: Int, end: Int) -> Int {

@@ -37,27 +37,27 @@ pub fn Comparison.leads(self) -> List<Lead> {
   }
 
   curves = @profiles.map(profile => profile.curve())
-  steps = merged(curves)
-  proof merged_steps_last(self, curves, steps)
+  updates = merged(curves)
+  proof merged_updates_last(self, curves, updates)
 
   var tallies = curves.map(curve => curve[0]), leads = List<Lead>()
   spec var covered = 0
-  for at, step in steps {
-    invariant @is_caught_up(tallies, steps, at)
-    invariant covered == step_budget(steps, at)
+  for at, update in updates {
+    invariant @is_caught_up(tallies, updates, at)
+    invariant covered == update_budget(updates, at)
     invariant @are_leads_up_to(leads, covered)
 
-    tallies[step.solver] = step.tally
-    budget = step.tally.budget
+    tallies[update.solver] = update.tally
+    budget = update.tally.budget
 
-    // All the steps at one budget are taken together, or a tie would look like a brief lead.
-    if steps.get(at + 1)?.tally.budget == budget { continue }
+    // All the updates at one budget are taken together, or a tie would look like a brief lead.
+    if updates.get(at + 1)?.tally.budget == budget { continue }
 
     ahead = leading(tallies)
     leaders = @names_of(ahead)
-    spec covered = step_budget(steps, at + 1)
+    spec covered = update_budget(updates, at + 1)
     prove every later in budget..covered { leaders == @leaders_by(later) } by {
-      tallies_last_until_the_next_step(self, tallies, steps, at + 1, later)
+      tallies_last_until_the_next_update(self, tallies, updates, at + 1, later)
       leading_finds_the_leaders(self, tallies, ahead, later)
     }
 
@@ -78,19 +78,20 @@ fn record(edit leads: List<Lead>, budget: Effort, leaders: [Text], is_doubtful: 
   if lead.in_doubt_from is none and is_doubtful { lead.in_doubt_from = budget }
 }
 
-// Every solver's steps, in order of budget.
-fn merged(curves: [List<Tally>]) -> List<Step> {
+// Every solver's curve, in order of budget.
+fn merged(curves: [List<Tally>]) -> List<Update> {
   claim result.sorted((a, b) => a.tally.budget < b.tally.budget)
-  claim are_steps_of(result, curves)
+  claim are_updates_of(result, curves)
 
-  var steps = List<Step>()
-  for solver, curve in curves { steps.append(curve.map(tally => Step { solver, tally })) }
+  var updates = List<Update>()
+  for solver, curve in curves { updates.append(curve.map(tally => Update { solver, tally })) }
 
-  steps.sort_by_int(step => step.tally.budget)
-  steps
+  updates.sort_by_int(update => update.tally.budget)
+  updates
 }
 
-type Step { solver: Size, tally: Tally }
+// The next tally on one solver's curve.
+type Update { solver: Size, tally: Tally }
 
 fn Comparison.names_of(self, solvers: [Size]) -> List<Text> {
   solvers.map(solver => @profiles[solver].solver)

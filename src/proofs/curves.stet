@@ -134,26 +134,26 @@ spec fn Profile.is_share_of(self, share: F64, changes: [Change], unit: Int, view
   not is_fraction(score, whole) or identical(share, rounded(score, whole))
 }
 
-spec fn Profile.sums_up(self, step: Tally, changes: [Change], unit: Int) -> Bool {
-  step.attempts == @trials.sum(trials => trials.outcomes.size)
-    and step.reached == changes.count(change => change.is_success)
-    and step.undecided == changes.count(change => not change.is_success)
-    and @is_share_of(step.share, changes, unit, :recorded)
-    and @is_share_of(step.best_case_share, changes, unit, :best_case)
+spec fn Profile.sums_up(self, tally: Tally, changes: [Change], unit: Int) -> Bool {
+  tally.attempts == @trials.sum(trials => trials.outcomes.size)
+    and tally.reached == changes.count(change => change.is_success)
+    and tally.undecided == changes.count(change => not change.is_success)
+    and @is_share_of(tally.share, changes, unit, :recorded)
+    and @is_share_of(tally.best_case_share, changes, unit, :best_case)
 }
 
-proof fn step_tells(
+proof fn tally_tells(
   profile: Profile,
   changes: [Change],
   at: Int,
   unit: Int,
-  step: Tally,
+  tally: Tally,
   budget: Int,
 ) {
   require is_unit_for(profile.trials, unit), splits_at(profile, changes, at, budget)
-  require profile.sums_up(step, changes[..at], unit)
+  require profile.sums_up(tally, changes[..at], unit)
 
-  claim profile.is_told_by(step, budget)
+  claim profile.is_told_by(tally, budget)
 
   count_up_to(profile, changes, at, budget)
   score_up_to(profile, changes, at, budget, unit, :recorded)
@@ -162,31 +162,31 @@ proof fn step_tells(
   any_unit_gives_the_share(profile.trials, unit, budget, :best_case)
 }
 
-proof fn step_holds(
+proof fn tally_holds(
   profile: Profile,
   changes: [Change],
   at: Int,
   unit: Int,
-  step: Tally,
+  tally: Tally,
   end: Int,
 ) {
   require is_unit_for(profile.trials, unit), is_permutation(changes, changes_of(profile.trials))
-  require 0 <= at <= changes.size, step.budget < end <= Int.max_value() + 1
-  require every change in changes[..at] { change.budget <= step.budget }
+  require 0 <= at <= changes.size, tally.budget < end <= Int.max_value() + 1
+  require every change in changes[..at] { change.budget <= tally.budget }
   require every change in changes[at..] { change.budget >= end }
-  require profile.sums_up(step, changes[..at], unit)
+  require profile.sums_up(tally, changes[..at], unit)
 
-  claim profile.holds_until(step, end)
+  claim profile.holds_until(tally, end)
 
-  prove every budget in step.budget..end { profile.is_told_by(step, budget) } by {
-    step_tells(profile, changes, at, unit, step, budget)
+  prove every budget in tally.budget..end { profile.is_told_by(tally, budget) } by {
+    tally_tells(profile, changes, at, unit, tally, budget)
   }
 }
 
-proof fn one_more_step(profile: Profile, curve: [Tally], step: Tally, end: Int) {
-  require profile.is_traced_up_to(curve, step.budget), profile.holds_until(step, end)
+proof fn one_more_tally(profile: Profile, curve: [Tally], tally: Tally, end: Int) {
+  require profile.is_traced_up_to(curve, tally.budget), profile.holds_until(tally, end)
 
-  claim profile.is_traced_up_to(curve + [step], end)
+  claim profile.is_traced_up_to(curve + [tally], end)
 }
 
 proof fn a_curve_never_falls(profile: Profile, curve: [Tally]) {
@@ -196,7 +196,7 @@ proof fn a_curve_never_falls(profile: Profile, curve: [Tally]) {
     curve[at - 1].reached <= curve[at].reached and curve[at - 1].share <= curve[at].share
   }
 
-  prove every step in curve { profile.is_told_by(step, step.budget) }
+  prove every tally in curve { profile.is_told_by(tally, tally.budget) }
   prove every at in 1..curve.size {
     curve[at - 1].reached <= curve[at].reached and curve[at - 1].share <= curve[at].share
   } by {

@@ -1,4 +1,4 @@
-// Why one pass over all the solvers' steps finds the leaders at every budget.
+// Why one pass over all the solvers' updates finds the leaders at every budget.
 
 part of comparison
 
@@ -55,89 +55,96 @@ proof fn positions_pick_the_leaders(comparison: Comparison, ahead: [Size], done:
   }
 }
 
-spec fn are_steps_of(steps: [Step], curves: [List<Tally>]) -> Bool {
-  (every step in steps {
-    step.solver < curves.size and any tally in curves[step.solver] { identical(tally, step.tally) }
+spec fn are_updates_of(updates: [Update], curves: [List<Tally>]) -> Bool {
+  (every update in updates {
+    update.solver < curves.size
+      and any tally in curves[update.solver] { identical(tally, update.tally) }
   })
     and every solver, curve in curves {
-      every tally in curve { has_step(steps, solver, tally.budget) }
+      every tally in curve { has_update(updates, solver, tally.budget) }
     }
 }
 
-spec fn has_step(steps: [Step], solver: Int, budget: Int) -> Bool {
-  any step in steps { step.solver == solver and step.tally.budget == budget }
+spec fn has_update(updates: [Update], solver: Int, budget: Int) -> Bool {
+  any update in updates { update.solver == solver and update.tally.budget == budget }
 }
 
-spec fn step_budget(steps: [Step], at: Int) -> Int {
-  if 0 <= at < steps.size { steps[at].tally.budget } else { Int.max_value() + 1 }
+spec fn update_budget(updates: [Update], at: Int) -> Int {
+  if 0 <= at < updates.size { updates[at].tally.budget } else { Int.max_value() + 1 }
 }
 
-// This tally has the solver's share until the solver's next step.
-spec fn Comparison.lasts(self, solver: Int, tally: Tally, steps: [Step]) -> Bool {
+// This tally has the solver's share until the solver's next update.
+spec fn Comparison.lasts(self, solver: Int, tally: Tally, updates: [Update]) -> Bool {
   opaque
 
   0 <= solver < @profiles.size and every budget in tally.budget..Int.max_value() + 1 {
-    tally.share == @profiles[solver].share_by(budget) or any step in steps {
-      step.solver == solver and tally.budget < step.tally.budget <= budget
+    tally.share == @profiles[solver].share_by(budget) or any update in updates {
+      update.solver == solver and tally.budget < update.tally.budget <= budget
     }
   }
 }
 
-proof fn a_step_lasts(comparison: Comparison, solver: Int, curve: [Tally], at: Int, steps: [Step]) {
+proof fn an_update_lasts(
+  comparison: Comparison,
+  solver: Int,
+  curve: [Tally],
+  at: Int,
+  updates: [Update],
+) {
   require 0 <= solver < comparison.profiles.size, 0 <= at < curve.size
   require comparison.profiles[solver].is_traced_by(curve)
-  require every tally in curve { has_step(steps, solver, tally.budget) }
+  require every tally in curve { has_update(updates, solver, tally.budget) }
 
-  claim comparison.lasts(solver, curve[at], steps)
+  claim comparison.lasts(solver, curve[at], updates)
 
   end = start_of(curve, at + 1, Int.max_value() + 1)
   prove comparison.profiles[solver].holds_until(curve[at], end)
 }
 
-proof fn merged_steps_last(comparison: Comparison, curves: [List<Tally>], steps: [Step]) {
-  require curves.size == comparison.profiles.size, are_steps_of(steps, curves)
+proof fn merged_updates_last(comparison: Comparison, curves: [List<Tally>], updates: [Update]) {
+  require curves.size == comparison.profiles.size, are_updates_of(updates, curves)
   require every solver, profile in comparison.profiles { profile.is_traced_by(curves[solver]) }
 
-  claim every step in steps {
-    step.solver < curves.size and comparison.lasts(step.solver, step.tally, steps)
+  claim every update in updates {
+    update.solver < curves.size and comparison.lasts(update.solver, update.tally, updates)
   }
 
   claim every solver, curve in curves {
-    curve.size > 0 and curve[0].budget == 0 and comparison.lasts(solver, curve[0], steps)
+    curve.size > 0 and curve[0].budget == 0 and comparison.lasts(solver, curve[0], updates)
   }
 
-  claim has_step(steps, 0, 0)
+  claim has_update(updates, 0, 0)
 
   prove every solver, curve in curves {
-    every at in 0..curve.size { comparison.lasts(solver, curve[at], steps) }
+    every at in 0..curve.size { comparison.lasts(solver, curve[at], updates) }
   } by {
-    a_step_lasts(comparison, solver, curve, at, steps)
+    an_update_lasts(comparison, solver, curve, at, updates)
   }
 }
 
-// Each solver's tally is from its latest step before `at`.
-spec fn Comparison.is_caught_up(self, tallies: [Tally], steps: [Step], at: Int) -> Bool {
+// Each solver's tally is from its latest update before `at`.
+spec fn Comparison.is_caught_up(self, tallies: [Tally], updates: [Update], at: Int) -> Bool {
   tallies.size == @profiles.size
-    and 0 <= at <= steps.size
+    and 0 <= at <= updates.size
     and (every solver, tally in tallies {
-      @lasts(solver, tally, steps)
-        and tally.budget <= if at == 0 { 0 } else { steps[at - 1].tally.budget }
+      @lasts(solver, tally, updates)
+        and tally.budget <= if at == 0 { 0 } else { updates[at - 1].tally.budget }
     })
-    and every step in steps[..at] {
-      step.solver < tallies.size and step.tally.budget <= tallies[step.solver].budget
+    and every update in updates[..at] {
+      update.solver < tallies.size and update.tally.budget <= tallies[update.solver].budget
     }
 }
 
-proof fn tallies_last_until_the_next_step(
+proof fn tallies_last_until_the_next_update(
   comparison: Comparison,
   tallies: [Tally],
-  steps: [Step],
+  updates: [Update],
   at: Int,
   budget: Int,
 ) {
-  require comparison.is_caught_up(tallies, steps, at), at > 0
-  require steps.sorted((a, b) => a.tally.budget < b.tally.budget)
-  require steps[at - 1].tally.budget <= budget < step_budget(steps, at)
+  require comparison.is_caught_up(tallies, updates, at), at > 0
+  require updates.sorted((a, b) => a.tally.budget < b.tally.budget)
+  require updates[at - 1].tally.budget <= budget < update_budget(updates, at)
 
   claim comparison.has_shares(tallies, budget)
 }
