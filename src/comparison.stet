@@ -17,13 +17,13 @@ import ./greedy { Plan, Turn, effort_in }
 import ./margins {
   Margin, Strictness, a_margin_gives_the_verdict, default_strictness, is_clearly_ahead,
 }
+import ./numerators { Numerator, Scale }
 import ./profile { Profile, Standing, Summary, Tally, are_in_rows, start_of, width_of }
 import ./races { Race }
 import ./refusals { Refusal, can_be_compared, check_goals, check_input, cover, have_own_names }
 import ./runs { Effort, Run, counts, is_no_worse }
-import ./scores { Scale, Score }
 import ./shares {
-  is_unit_for, part_is_exact, part_of, product_is_a_unit, product_of_runs, score_of,
+  is_unit_for, numerator_of, part_is_exact, part_of, product_is_a_unit, product_of_runs,
 }
 import ./targets { Gap, Problem, Targets, are_sound, derive, leave_room }
 import ./trials { Trials, View, is_success_by }
@@ -135,7 +135,7 @@ pub fn Comparison.profile(self, solver: Str) -> read Profile? {
 // Every profile lists the same targets, in the same order.
 fn Comparison.target_count(self) -> Size { @profiles[0].trials.size }
 
-// One scale for all the solvers, so that their scores can be compared.
+// One scale for all the solvers, so that their numerators can be compared.
 fn Comparison.scale(self) -> Scale {
   claim result.target.value() > 0
     and result.whole.value() == result.target.value() * @target_count()

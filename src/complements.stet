@@ -20,9 +20,9 @@ pub fn Comparison.complements(self, budget: Effort) -> List<Pair> {
   claim every pair in result { @has_true_sure_gain(pair, budget) }
 
   scale = @scale()
-  on_targets = @profiles.map(profile => profile.scores_at(budget, scale))
-  best_cases = @profiles.map(profile => profile.best_case_scores_at(budget, scale))
-  alone = on_targets.map(its_scores => scores.total(its_scores))
+  on_targets = @profiles.map(profile => profile.numerators_at(budget, scale))
+  best_cases = @profiles.map(profile => profile.best_case_numerators_at(budget, scale))
+  alone = on_targets.map(its_numerators => numerators.total(its_numerators))
 
   spec unit = scale.target.value()
   prove every profile in @profiles { is_unit_for(profile.trials, unit) }
@@ -42,7 +42,7 @@ pub fn Comparison.complements(self, budget: Effort) -> List<Pair> {
 
       // A gain is the lesser of what each solver adds to the other. One adds least when its own
       // undecided attempts all miss, and the other's all succeed.
-      sure = scores.smaller(
+      sure = numerators.smaller(
         total_excess(on_targets[first], best_cases[second]),
         total_excess(on_targets[second], best_cases[first]),
       )
@@ -51,7 +51,7 @@ pub fn Comparison.complements(self, budget: Effort) -> List<Pair> {
         first: @profiles[first].solver,
         second: @profiles[second].solver,
         share: scale.share(together),
-        gain: scale.share(together.sub(scores.larger(alone[first], alone[second]))),
+        gain: scale.share(together.sub(numerators.larger(alone[first], alone[second]))),
         sure_gain: scale.share(sure),
       }
 
@@ -64,23 +64,23 @@ pub fn Comparison.complements(self, budget: Effort) -> List<Pair> {
   pairs
 }
 
-fn total_of_better(first: [Score], second: [Score]) -> Score {
+fn total_of_better(first: [Numerator], second: [Numerator]) -> Numerator {
   require first.size == second.size
 
-  var sum = scores.zero()
-  for at, score in first { sum = sum.add(scores.larger(score, second[at])) }
+  var sum = numerators.zero()
+  for at, numerator in first { sum = sum.add(numerators.larger(numerator, second[at])) }
   sum
 }
 
 // How far the first is above the second, on the targets where it's ahead.
-fn total_excess(first: [Score], second: [Score]) -> Score {
+fn total_excess(first: [Numerator], second: [Numerator]) -> Numerator {
   require first.size == second.size
 
   claim result.value() == excess_of(values_of(first), values_of(second), first.size)
 
-  var sum = scores.zero()
-  for at, score in first {
-    if score.compare(second[at]) > 0 { sum = sum.add(score.sub(second[at])) }
+  var sum = numerators.zero()
+  for at, numerator in first {
+    if numerator.compare(second[at]) > 0 { sum = sum.add(numerator.sub(second[at])) }
   }
 
   sum

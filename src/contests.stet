@@ -40,11 +40,11 @@ pub fn Comparison.contests(
       contests.push(Contest {
         first: @profiles[first].solver,
         second: @profiles[second].solver,
-        difference: scale.difference(ours.score, theirs.score),
+        difference: scale.difference(ours.recorded, theirs.recorded),
         margin: margin.share(scale),
-        clearly_ahead: if margin.separates(ours.score, theirs.best_case) {
+        clearly_ahead: if margin.separates(ours.recorded, theirs.best_case) {
           @profiles[first].solver
-        } else if margin.separates(theirs.score, ours.best_case) {
+        } else if margin.separates(theirs.recorded, ours.best_case) {
           @profiles[second].solver
         } else {
           none
@@ -81,7 +81,7 @@ pub fn Comparison.contenders(
 
       margin = Margin(ours.samples, theirs.samples, strictness)
       proof the_verdict_is_true(self, standings, rival, at, margin, scale, budget, strictness)
-      is_beaten = margin.separates(ours.score, theirs.best_case)
+      is_beaten = margin.separates(ours.recorded, theirs.best_case)
       if is_beaten { break }
     }
 
@@ -100,7 +100,7 @@ fn Comparison.problems_won(
   var problems = List<Text>()
   for at, summary in @profiles[0].summaries {
     margin = Margin(ours.samples[at..at + 1], theirs.samples[at..at + 1], strictness)
-    if margin.separates(ours.samples[at].score(), theirs.samples[at].best_case()) {
+    if margin.separates(ours.samples[at].recorded(), theirs.samples[at].best_case()) {
       problems.push(summary.problem)
     }
   }
@@ -197,5 +197,6 @@ spec fn Comparison.is_beaten(self, profile: Profile, budget: Int, strictness: F6
 
 spec fn is_exactly_ahead(first: Profile, second: Profile, budget: Int) -> Bool {
   unit = product_of_runs(first.trials + second.trials)
-  score_of(first.trials, unit, budget, :recorded) > score_of(second.trials, unit, budget, :recorded)
+  numerator_of(first.trials, unit, budget, :recorded)
+    > numerator_of(second.trials, unit, budget, :recorded)
 }

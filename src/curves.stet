@@ -15,7 +15,7 @@ pub fn Profile.curve(self) -> List<Tally> {
 
   scale = @scale()
   worths = @trials.map(trials => scale.worth(trials))
-  var tally = @empty_tally(), score = scores.zero(), best_case = scores.zero()
+  var tally = @empty_tally(), numerator = numerators.zero(), best_case = numerators.zero()
   var curve = List<Tally>()
 
   changes = @changes_by_budget()
@@ -25,13 +25,13 @@ pub fn Profile.curve(self) -> List<Tally> {
     invariant tally.attempts == @trials.sum(trials => trials.outcomes.size)
     invariant tally.reached == changes[..at].count(each => each.is_success)
     invariant tally.undecided == changes[..at].count(each => not each.is_success)
-    invariant score.value() == changes[..at].sum(each => @credit_for(each, unit, :recorded))
+    invariant numerator.value() == changes[..at].sum(each => @credit_for(each, unit, :recorded))
     invariant best_case.value() == changes[..at].sum(each => @credit_for(each, unit, :best_case))
     invariant tally.budget == if at == 0 { 0 } else { changes[at - 1].budget }
     invariant @is_traced_up_to(curve, tally.budget)
 
     if change.budget > tally.budget {
-      done = tally.with_shares(scale, score, best_case)
+      done = tally.with_shares(scale, numerator, best_case)
       proof tally_holds(self, changes, at, unit, done, change.budget)
       proof one_more_tally(self, curve, done, change.budget)
       curve.push(done)
@@ -41,7 +41,7 @@ pub fn Profile.curve(self) -> List<Tally> {
     worth = worths[change.trials_at]
     if change.is_success {
       tally.reached += 1
-      score = score.add(worth)
+      numerator = numerator.add(worth)
     } else {
       tally.undecided += 1
     }
@@ -49,7 +49,7 @@ pub fn Profile.curve(self) -> List<Tally> {
     best_case = best_case.add(worth)
   }
 
-  last = tally.with_shares(scale, score, best_case)
+  last = tally.with_shares(scale, numerator, best_case)
   proof tally_holds(self, changes, changes.size, unit, last, Int.max_value() + 1)
   proof one_more_tally(self, curve, last, Int.max_value() + 1)
   curve.push(last)
@@ -57,8 +57,8 @@ pub fn Profile.curve(self) -> List<Tally> {
   curve
 }
 
-fn Tally.with_shares(self, scale: Scale, score: Score, best_case: Score) -> Tally {
-  Tally { ..self, share: scale.share(score), best_case_share: scale.share(best_case) }
+fn Tally.with_shares(self, scale: Scale, numerator: Numerator, best_case: Numerator) -> Tally {
+  Tally { ..self, share: scale.share(numerator), best_case_share: scale.share(best_case) }
 }
 
 fn Profile.empty_tally(self) -> Tally {

@@ -105,7 +105,7 @@ fn Comparison.division_of(self, turns: [Turn], unspent: Effort) -> Division {
 fn Comparison.joint_share(self, division: Division) -> F64 {
   claim result == joint_share_of(@profiles, division.turns)
 
-  var certain = Score.from_int(1)
+  var certain = Numerator.from_int(1)
   var miss_chances = List.filled(@target_count(), certain)
   for solver, profile in @profiles {
     invariant miss_chances.size == @target_count()
@@ -118,7 +118,7 @@ fn Comparison.joint_share(self, division: Division) -> F64 {
     if division.effort_for(profile.solver) is some(effort) {
       scale = profile.scale()
       certain = certain.mul(scale.target)
-      reached = profile.scores_at(effort, scale)
+      reached = profile.numerators_at(effort, scale)
       miss_chances = List.filled_by(reached.size, target => {
         miss_chances[target].mul(scale.target.sub(reached[target]))
       })
@@ -136,9 +136,9 @@ fn Comparison.joint_share(self, division: Division) -> F64 {
     }
   }
 
-  score = scores.total(miss_chances.map(missed => certain.sub(missed)))
+  numerator = numerators.total(miss_chances.map(missed => certain.sub(missed)))
   proof miss_chances_give_the_share(@profiles, division.turns, miss_chances, certain.value())
-  Scale.with_target(certain, @target_count()).share(score)
+  Scale.with_target(certain, @target_count()).share(numerator)
 }
 
 // The claims are written in terms of these definitions.
@@ -155,10 +155,10 @@ pub spec fn joint_share_of(profiles: [Profile], turns: [Turn]) -> F64 {
   opaque
 
   targets = profiles.first()?.trials.size else 0
-  rounded(joint_score(profiles, turns, targets), joint_unit(profiles) * targets)
+  rounded(joint_numerator(profiles, turns, targets), joint_unit(profiles) * targets)
 }
 
-spec fn joint_score(profiles: [Profile], turns: [Turn], targets: Int) -> Int {
+spec fn joint_numerator(profiles: [Profile], turns: [Turn], targets: Int) -> Int {
   range_list(0, targets).sum(target => joint_unit(profiles) - all_miss(profiles, turns, target))
 }
 

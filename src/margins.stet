@@ -6,9 +6,9 @@ part proofs/margins
 
 import big { Integer }
 import ./decimals { Numeral }
-import ./profile { Profile, Sample, Standing, counts_of }
-import ./scores { Scale, Score }
-import ./shares { is_unit_for, product_of_runs, score_of }
+import ./numerators { Numerator, Scale }
+import ./profile { Profile, Sample, Standing, scores_of }
+import ./shares { is_unit_for, numerator_of, product_of_runs }
 import ./trials { Trials }
 
 // How many standard errors make a margin.
@@ -16,7 +16,7 @@ pub type Strictness = F64 where 1.0 <= it <= 10.0
 
 pub const default_strictness: Strictness = 3.0
 
-// As a score, the margin is the square root of `total` over `divisor`.
+// As a numerator, the margin is the square root of `total` over `divisor`.
 internal type Margin { terms: List<Term>, total: Integer, divisor: Integer }
 
 // A problem adds the product of these to the total. Only its spread depends on the budget.
@@ -36,7 +36,7 @@ internal fn Margin.new(ours: [Sample], theirs: [Sample], strictness: Strictness)
   spec decimal = as_decimal(strictness)
   prove above.value() == decimal.above and below.value() == decimal.below and decimal.below > 0
 
-  var terms = List<Term>(), total = scores.zero()
+  var terms = List<Term>(), total = numerators.zero()
   for at, sample in ours {
     invariant terms.size == at and total.value() == total_of(terms)
     invariant every done, earlier in terms {
@@ -74,14 +74,14 @@ internal fn Margin.update(edit self, problem: Size, ours: Sample, theirs: Sample
   term.spread = spread
 }
 
-// The variance of the pooled runs' counts, times (m + n) * (m + n - 1).
+// The variance of the pooled runs' scores, times (m + n) * (m + n - 1).
 fn spread_of(ours: Sample, theirs: Sample) -> Int {
   reached = ours.reached + theirs.reached
   (ours.runs + theirs.runs) * (ours.squares + theirs.squares) - reached * reached
 }
 
-// Whether the first score, less the second, is more than the margin.
-internal fn Margin.separates(self, higher: Score, lower: Score) -> Bool {
+// Whether the first numerator, less the second, is more than the margin.
+internal fn Margin.separates(self, higher: Numerator, lower: Numerator) -> Bool {
   claim result == @is_passed_by(higher.value() - lower.value())
 
   if higher.compare(lower) <= 0 { return false }
@@ -105,8 +105,8 @@ pub spec fn is_clearly_ahead(ours: Profile, theirs: Profile, budget: Int, strict
   opaque
 
   unit = product_of_runs(ours.trials + theirs.trials)
-  lead = score_of(ours.trials, unit, budget, :recorded)
-    - score_of(theirs.trials, unit, budget, :best_case)
+  lead = numerator_of(ours.trials, unit, budget, :recorded)
+    - numerator_of(theirs.trials, unit, budget, :best_case)
   variance = sum_of(variances(ours, theirs, budget))
   lead > 0
     and is_above(
@@ -118,11 +118,11 @@ pub spec fn is_clearly_ahead(ours: Profile, theirs: Profile, budget: Int, strict
 // One for each problem.
 spec fn variances(ours: Profile, theirs: Profile, budget: Int) -> [Ratio] {
   range_list(0, ours.summaries.size).map(
-    at => variance_of(counts_of(ours.row_at(at), budget), counts_of(theirs.row_at(at), budget))
+    at => variance_of(scores_of(ours.row_at(at), budget), scores_of(theirs.row_at(at), budget))
   )
 }
 
-// The variance of the pooled counts, with m + n - 1 as its divisor, times 1/m + 1/n.
+// The variance of the pooled scores, with m + n - 1 as its divisor, times 1/m + 1/n.
 spec fn variance_of(ours: [Int], theirs: [Int]) -> Ratio {
   (m, n) = (ours.size, theirs.size)
   pooled = ours + theirs
@@ -135,8 +135,8 @@ spec fn variance_of(ours: [Int], theirs: [Int]) -> Ratio {
 }
 
 // The sum of the squares of the distances from `sum / size`, each multiplied by `size`.
-spec fn deviations_of(counts: [Int], size: Int, sum: Int) -> Int {
-  counts.sum(count => (size * count - sum) * (size * count - sum))
+spec fn deviations_of(scores: [Int], size: Int, sum: Int) -> Int {
+  scores.sum(score => (size * score - sum) * (size * score - sum))
 }
 
 spec fn as_decimal(value: F64) -> Ratio {

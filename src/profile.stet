@@ -3,10 +3,10 @@
 part changes, curves, proofs/curves, rows, samples
 
 import ./fractions { is_fraction, rounded }
+import ./numerators { Numerator, Scale }
 import ./refusals { Pairing, Refusal, cover, have_own_names }
 import ./runs { Effort, Outcome, Run }
-import ./scores { Scale, Score }
-import ./shares { any_unit_gives_the_share, is_unit_for, part_of, score_of, share_of }
+import ./shares { any_unit_gives_the_share, is_unit_for, numerator_of, part_of, share_of }
 import ./targets { Gap, Problem, Targets }
 import ./trials { Trials, View, is_success_by, is_undecided_by }
 
@@ -125,12 +125,13 @@ pub fn Profile.tally(self, budget: Effort) -> Tally {
   proof attempts_are_counted_once(self, budget)
 
   scale = @scale()
-  reached = scores.total(@scores_at(budget, scale))
-  undecided =
-    scores.total(@trials.map(trials => scale.worth(trials).mul_int(trials.undecided_at(budget))))
+  reached = numerators.total(@numerators_at(budget, scale))
+  undecided = numerators.total(
+    @trials.map(trials => scale.worth(trials).mul_int(trials.undecided_at(budget)))
+  )
 
   spec unit = scale.target.value()
-  prove reached.value() == score_of(@trials, unit, budget, :recorded)
+  prove reached.value() == numerator_of(@trials, unit, budget, :recorded)
   prove undecided.value()
     == @trials.sum(trials => unit / trials.outcomes.size * trials.undecided_by(budget))
   proof shares.best_case_adds_the_undecided(@trials, unit, budget)
@@ -178,8 +179,8 @@ internal fn Profile.scale(self) -> Scale {
   Scale(@run_counts(), @trials.size)
 }
 
-// What the solver has scored on each target by this budget.
-internal fn Profile.scores_at(self, budget: Effort, scale: Scale) -> List<Score> {
+// What the solver's successes on each target are worth by this budget.
+internal fn Profile.numerators_at(self, budget: Effort, scale: Scale) -> List<Numerator> {
   claim result.size == @trials.size
   claim if scale.target.value() > 0 {
     every at, trials in @trials {
@@ -190,8 +191,8 @@ internal fn Profile.scores_at(self, budget: Effort, scale: Scale) -> List<Score>
   @trials.map(trials => scale.worth(trials).mul_int(trials.reached_by(budget)))
 }
 
-// What it would have scored if every undecided attempt had succeeded.
-internal fn Profile.best_case_scores_at(self, budget: Effort, scale: Scale) -> List<Score> {
+// What they would be worth if every undecided attempt had succeeded.
+internal fn Profile.best_case_numerators_at(self, budget: Effort, scale: Scale) -> List<Numerator> {
   claim result.size == @trials.size
   claim if scale.target.value() > 0 {
     every at, trials in @trials {

@@ -1,9 +1,9 @@
 // Follows every solver's standing as the budget grows, in one pass over all their attempts.
 
 import ./margins { Margin, Strictness }
+import ./numerators { Scale }
 import ./profile { Change, Profile, Standing }
 import ./runs { Effort }
-import ./scores { Scale }
 
 internal type Race {
   strictness: Strictness,
@@ -98,7 +98,7 @@ fn Race.is_ahead(edit self, solver: Size, rival: Size) -> Bool {
   seen = (@touched[solver].size, @touched[rival].size)
   edit duel = @duels.get_or_insert_by((solver, rival), () => {
     margin = Margin(ours.samples, theirs.samples, @strictness)
-    Duel { is_clear: margin.separates(ours.score, theirs.best_case), margin, seen }
+    Duel { is_clear: margin.separates(ours.recorded, theirs.best_case), margin, seen }
   })
 
   if duel.seen != seen {
@@ -106,7 +106,7 @@ fn Race.is_ahead(edit self, solver: Size, rival: Size) -> Bool {
       duel.margin.update(problem, ours.samples[problem], theirs.samples[problem])
     }
 
-    duel.is_clear = duel.margin.separates(ours.score, theirs.best_case)
+    duel.is_clear = duel.margin.separates(ours.recorded, theirs.best_case)
     duel.seen = seen
   }
 

@@ -11,11 +11,11 @@ pub spec fn share_of(all: [Trials], budget: Int, view: View) -> F64 {
   claim 0.0 <= result <= 1.0
 
   unit = product_of_runs(all)
-  rounded(score_of(all, unit, budget, view), unit * all.size)
+  rounded(numerator_of(all, unit, budget, view), unit * all.size)
 }
 
 // The sum of those parts, where a whole target is worth `unit`.
-pub spec fn score_of(all: [Trials], unit: Int, budget: Int, view: View) -> Int {
+pub spec fn numerator_of(all: [Trials], unit: Int, budget: Int, view: View) -> Int {
   all.sum(trials => part_of(trials, unit, budget, view))
 }
 
@@ -51,8 +51,8 @@ pub proof fn part_is_exact(trials: Trials, unit: Int, budget: Int, view: View) {
 }
 
 pub proof fn best_case_adds_the_undecided(all: [Trials], unit: Int, budget: Int) {
-  claim score_of(all, unit, budget, :best_case)
-    == score_of(all, unit, budget, :recorded)
+  claim numerator_of(all, unit, budget, :best_case)
+    == numerator_of(all, unit, budget, :recorded)
       + all.sum(trials => unit / trials.outcomes.size * trials.undecided_by(budget))
 
   if all.size > 0 {
@@ -60,10 +60,10 @@ pub proof fn best_case_adds_the_undecided(all: [Trials], unit: Int, budget: Int)
   }
 }
 
-pub proof fn score_is_a_fraction(all: [Trials], unit: Int, budget: Int, view: View) {
+pub proof fn numerator_is_a_fraction(all: [Trials], unit: Int, budget: Int, view: View) {
   require is_unit_for(all, unit)
 
-  claim 0 <= score_of(all, unit, budget, view) <= unit * all.size
+  claim 0 <= numerator_of(all, unit, budget, view) <= unit * all.size
 
   prove every trials in all { 0 <= part_of(trials, unit, budget, view) <= unit }
 }
@@ -81,23 +81,23 @@ pub proof fn parts_are_in_proportion(
 }
 
 pub proof fn equal_means_round_alike(
-  score: Int,
+  numerator: Int,
   unit: Int,
   other: Int,
   other_unit: Int,
   size: Int,
 ) {
   require unit > 0, other_unit > 0, size > 0, 0 <= other <= other_unit * size
-  require score * other_unit == other * unit
+  require numerator * other_unit == other * unit
 
-  claim is_fraction(score, unit * size)
-  claim rounded(score, unit * size) == rounded(other, other_unit * size)
+  claim is_fraction(numerator, unit * size)
+  claim rounded(numerator, unit * size) == rounded(other, other_unit * size)
 
-  rounding_keeps_order(score, unit * size, other, other_unit * size)
-  rounding_keeps_order(other, other_unit * size, score, unit * size)
+  rounding_keeps_order(numerator, unit * size, other, other_unit * size)
+  rounding_keeps_order(other, other_unit * size, numerator, unit * size)
 }
 
-pub proof fn scores_are_in_proportion(
+pub proof fn numerators_are_in_proportion(
   all: [Trials],
   unit: Int,
   other: Int,
@@ -106,10 +106,11 @@ pub proof fn scores_are_in_proportion(
 ) {
   require is_unit_for(all, unit), is_unit_for(all, other)
 
-  claim score_of(all, unit, budget, view) * other == score_of(all, other, budget, view) * unit
+  claim numerator_of(all, unit, budget, view) * other
+    == numerator_of(all, other, budget, view) * unit
 
   if all.last() is some(last) {
-    scores_are_in_proportion(all[..all.size - 1], unit, other, budget, view)
+    numerators_are_in_proportion(all[..all.size - 1], unit, other, budget, view)
     parts_are_in_proportion(last, unit, other, budget, view)
   }
 }
@@ -117,14 +118,15 @@ pub proof fn scores_are_in_proportion(
 pub proof fn any_unit_gives_the_share(all: [Trials], unit: Int, budget: Int, view: View) {
   require all.size > 0, is_unit_for(all, unit)
 
-  claim is_fraction(score_of(all, unit, budget, view), unit * all.size)
-  claim rounded(score_of(all, unit, budget, view), unit * all.size) == share_of(all, budget, view)
+  claim is_fraction(numerator_of(all, unit, budget, view), unit * all.size)
+  claim rounded(numerator_of(all, unit, budget, view), unit * all.size)
+    == share_of(all, budget, view)
 
   product = product_of_runs(all)
   product_is_a_unit(all)
-  score_is_a_fraction(all, unit, budget, view)
-  scores_are_in_proportion(all, unit, product, budget, view)
-  (ours, theirs) = (score_of(all, unit, budget, view), score_of(all, product, budget, view))
+  numerator_is_a_fraction(all, unit, budget, view)
+  numerators_are_in_proportion(all, unit, product, budget, view)
+  (ours, theirs) = (numerator_of(all, unit, budget, view), numerator_of(all, product, budget, view))
   equal_means_round_alike(ours, unit, theirs, product, all.size)
 }
 
@@ -150,7 +152,7 @@ pub proof fn more_credit_never_shares_less(
     part_of(trials, unit, less, view) <= part_of(trials, unit, more, other_view)
   }
 
-  (lower, higher) = (score_of(all, unit, less, view), score_of(all, unit, more, other_view))
+  (lower, higher) = (numerator_of(all, unit, less, view), numerator_of(all, unit, more, other_view))
   rounding_keeps_order(lower, unit * all.size, higher, unit * all.size)
 }
 
@@ -166,14 +168,14 @@ pub proof fn falling_short_costs_its_part(all: [Trials], at: Int, budget: Int) {
 
   unit = product_of_runs(all)
   product_is_a_unit(all)
-  score_is_a_fraction(all.without(at), unit, budget, :recorded)
+  numerator_is_a_fraction(all.without(at), unit, budget, :recorded)
   part_is_exact(all[at], unit, budget, :recorded)  // This target adds just its successes' parts.
-  (score, part) =
-    (score_of(all, unit, budget, :recorded), part_of(all[at], unit, budget, :recorded))
+  (numerator, part) =
+    (numerator_of(all, unit, budget, :recorded), part_of(all[at], unit, budget, :recorded))
 
   // Each of the other targets adds at most one unit.
-  prove score <= unit * (all.size - 1) + part
-  rounding_keeps_order(score, unit * all.size, runs * all.size - short, runs * all.size)
+  prove numerator <= unit * (all.size - 1) + part
+  rounding_keeps_order(numerator, unit * all.size, runs * all.size - short, runs * all.size)
 }
 
 pub proof fn only_a_success_gives_a_share(all: [Trials], budget: Int) {
@@ -185,7 +187,7 @@ pub proof fn only_a_success_gives_a_share(all: [Trials], budget: Int) {
   unit = product_of_runs(all)
   product_is_a_unit(all)
   any_unit_gives_the_share(all, unit, budget, :recorded)
-  rounding_keeps_the_ends(score_of(all, unit, budget, :recorded), unit * all.size)
+  rounding_keeps_the_ends(numerator_of(all, unit, budget, :recorded), unit * all.size)
   prove every trials in all {
     part_of(trials, unit, budget, :recorded) >= 0
       and (part_of(trials, unit, budget, :recorded) > 0) == (trials.successes_by(budget) > 0)

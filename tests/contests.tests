@@ -1,7 +1,7 @@
 import profiles { Comparison, Contest, Effort, Point, Problem, Run, Strictness }
 import ./helpers {
-  against_stopped_runs, compare_on_zero, falling_short, opposite_runs, overtaking_runs, result_of,
-  run_of, solving, repeats, three_solvers_runs,
+  against_stopped_runs, compare_on_zero, falling_short, opposite_runs, overtaking_runs, repeats,
+  result_of, run_of, solving, three_solvers_runs,
 }
 
 fn only_contest(comparison: Comparison, budget: Effort, strictness: Strictness = 3.0) -> Contest {

@@ -150,34 +150,34 @@ pub fn expected_effort(runs: [Run], target: Target, horizon: Size) -> F64? {
 }
 
 // The part of a solver's runs at a target that pass a test.
-fn Study.score(self, solver: Str, target: Target, passes: fn(Run) -> Bool) -> Int {
+fn Study.numerator(self, solver: Str, target: Target, passes: fn(Run) -> Bool) -> Int {
   runs = @runs_at(solver, target)
   runs.count(run => passes(run)) * parts / runs.size
 }
 
-fn Study.share_of(self, score: Int) -> F64 {
-  F64(score) / F64(parts * @problems.size * @gaps().size)
+fn Study.share_of(self, numerator: Int) -> F64 {
+  F64(numerator) / F64(parts * @problems.size * @gaps().size)
 }
 
 pub fn Study.tally(self, targets: [Target], solver: Str, budget: Effort) -> Tally {
-  var attempts = 0, reached = 0, undecided = 0, score = 0, open_score = 0
+  var attempts = 0, reached = 0, undecided = 0, numerator = 0, open_numerator = 0
   for target in targets {
     runs = @runs_at(solver, target)
     attempts += runs.size
     reached += runs.count(run => has_reached(run, target, budget))
     undecided += runs.count(run => is_undecided(run, target, budget))
-    score += @score(solver, target, run => has_reached(run, target, budget))
-    open_score += @score(solver, target, run => is_undecided(run, target, budget))
+    numerator += @numerator(solver, target, run => has_reached(run, target, budget))
+    open_numerator += @numerator(solver, target, run => is_undecided(run, target, budget))
   }
 
-  share = @share_of(score)
+  share = @share_of(numerator)
   Tally {
     budget,
     attempts,
     reached,
     undecided,
     share,
-    best_case_share: @share_of(score + open_score),
+    best_case_share: @share_of(numerator + open_numerator),
   }
 }
 
@@ -228,15 +228,15 @@ pub fn Study.leads(self, targets: [Target], horizon: Size) -> List<Lead> {
 }
 
 pub fn Study.pair(self, targets: [Target], first: Str, second: Str, budget: Int) -> Pair {
-  scores = targets.map(
+  numerators = targets.map(
     target => (
-      @score(first, target, run => has_reached(run, target, budget)),
-      @score(second, target, run => has_reached(run, target, budget)),
+      @numerator(first, target, run => has_reached(run, target, budget)),
+      @numerator(second, target, run => has_reached(run, target, budget)),
     )
   )
 
-  together = scores.sum(both => max(both.0, both.1))
-  alone = max(scores.sum(both => both.0), scores.sum(both => both.1))
+  together = numerators.sum(both => max(both.0, both.1))
+  alone = max(numerators.sum(both => both.0), numerators.sum(both => both.1))
   Pair {
     first,
     second,
@@ -246,8 +246,8 @@ pub fn Study.pair(self, targets: [Target], first: Str, second: Str, budget: Int)
   }
 }
 
-// Every score that a solver could have on a target, as its undecided runs succeed or miss.
-fn Study.possible_scores(self, solver: Str, target: Target, budget: Int) -> List<Int> {
+// Every numerator that a solver could have on a target, as its undecided runs succeed or miss.
+fn Study.possible_numerators(self, solver: Str, target: Target, budget: Int) -> List<Int> {
   runs = @runs_at(solver, target)
   reached = runs.count(run => has_reached(run, target, budget))
   undecided = runs.count(run => is_undecided(run, target, budget))
@@ -260,8 +260,8 @@ fn Study.least_gain(self, targets: [Target], first: Str, second: Str, budget: In
   var ways = Set.of([(0, 0)])
   for target in targets {
     var next = Set<(Int, Int)>()
-    for ours in @possible_scores(first, target, budget) {
-      for theirs in @possible_scores(second, target, budget) {
+    for ours in @possible_numerators(first, target, budget) {
+      for theirs in @possible_numerators(second, target, budget) {
         better = max(ours, theirs)
         for way in ways { next.add((way.0 + better - ours, way.1 + better - theirs)) }
       }
@@ -282,7 +282,7 @@ pub fn Study.joint_share(self, targets: [Target], efforts: Map<Text, Int>) -> F6
     var missed = 1.0
     for solver, effort in efforts {
       missed *= 1.0
-        - F64(@score(solver, target, run => has_reached(run, target, effort))) / F64(parts)
+        - F64(@numerator(solver, target, run => has_reached(run, target, effort))) / F64(parts)
     }
 
     1.0 - missed
@@ -314,34 +314,35 @@ pub fn Study.best_rate(
 // A division in whole numbers, so that its ties are exact.
 type Divider {
   solvers: List<Text>,
-  scores: List<List<List<Int>>>,  // By solver, then budget, then target.
+  numerators: List<List<List<Int>>>,  // By solver, then budget, then target.
   efforts: List<Int?>,
   minimum_turn: Effort,
   division: Division,
 }
 
 // Nothing more is reached past this effort.
-fn Divider.horizon(self) -> Int { @scores[0].size - 1 }
+fn Divider.horizon(self) -> Int { @numerators[0].size - 1 }
 
-// The joint score with one solver taken this much further.
-fn Divider.score_with(self, solver: Int, extra: Int?) -> Int {
+// The joint numerator with one solver taken this much further.
+fn Divider.numerator_with(self, solver: Int, extra: Int?) -> Int {
   var efforts = copy @efforts
   if extra is some(more) { efforts[solver] = (efforts[solver] else 0) + more }
 
-  var score = 0
-  for target in 0..@scores[0][0].size {
+  var numerator = 0
+  for target in 0..@numerators[0][0].size {
     var missed = 1
     for at, effort in efforts {
-      missed *= parts - (effort.map(given => @scores[at][min(given, @horizon())][target]) else 0)
+      missed *= parts
+        - (effort.map(given => @numerators[at][min(given, @horizon())][target]) else 0)
     }
 
-    score += parts.pow(efforts.size) - missed
+    numerator += parts.pow(efforts.size) - missed
   }
 
-  score
+  numerator
 }
 
-fn Divider.score(self) -> Int { @score_with(0, none) }
+fn Divider.numerator(self) -> Int { @numerator_with(0, none) }
 
 // The full lengths of the steps that fit, from shortest to longest.
 fn Divider.steps_for(self, solver: Int) -> List<Effort> {
@@ -368,11 +369,11 @@ fn Divider.after(take self, solver: Int, effort: Effort) -> Divider {
 
 // The next step has the best rate, then the largest gain, then the first name.
 fn Divider.after_fastest_step(self) -> Divider? {
-  before = @score()
+  before = @numerator()
   var chosen = 0, effort = 1, gain = 0
   for solver in 0..@solvers.size {
     for extra in @steps_for(solver) {
-      its_gain = @score_with(solver, extra) - before
+      its_gain = @numerator_with(solver, extra) - before
       if (its_gain * effort, its_gain) > (gain * extra, gain) {
         chosen = solver
         effort = extra
@@ -386,14 +387,14 @@ fn Divider.after_fastest_step(self) -> Divider? {
 
 // The next step has the largest gain, then the first name, then the least effort.
 fn Divider.after_largest_step(self) -> Divider {
-  var chosen = 0, effort = 0, score = @score()
+  var chosen = 0, effort = 0, numerator = @numerator()
   for solver in 0..@solvers.size {
     for extra in @steps_for(solver) {
-      its_score = @score_with(solver, extra)
-      if its_score > score {
+      its_numerator = @numerator_with(solver, extra)
+      if its_numerator > numerator {
         chosen = solver
         effort = extra
-        score = its_score
+        numerator = its_numerator
       }
     }
   }
@@ -410,13 +411,13 @@ pub fn Study.divide(
   minimum_turn: Effort = 0,
   takes_shortcuts: Bool = true,
 ) -> Division {
-  scores = @solvers.map(solver => List.filled_by(horizon + 1, effort => {
-    targets.map(target => @score(solver, target, run => has_reached(run, target, effort)))
+  numerators = @solvers.map(solver => List.filled_by(horizon + 1, effort => {
+    targets.map(target => @numerator(solver, target, run => has_reached(run, target, effort)))
   }))
 
   var divider = Divider {
     solvers: @solvers,
-    scores,
+    numerators,
     efforts: @solvers.map(_ => none),
     minimum_turn,
     division: Division { turns: [], unspent: budget, share: 0.0 },
@@ -430,14 +431,14 @@ pub fn Study.divide(
   }
 
   for shortcut in shortcuts {
-    if takes_shortcuts and shortcut.score() > divider.score() { divider = shortcut }
+    if takes_shortcuts and shortcut.numerator() > divider.numerator() { divider = shortcut }
   }
 
   // Even where no step fits, it mustn't do worse than giving the whole budget to one solver.
   for whole in alone {
-    if budget < minimum_turn and whole.score() > divider.score() { divider = whole }
+    if budget < minimum_turn and whole.numerator() > divider.numerator() { divider = whole }
   }
 
-  share = F64(divider.score()) / F64(parts.pow(@solvers.size) * targets.size)
+  share = F64(divider.numerator()) / F64(parts.pow(@solvers.size) * targets.size)
   Division { ..divider.division, share }
 }

@@ -2,7 +2,7 @@
 
 part of comparison
 
-spec fn values_of(all: [Score]) -> [Int] { all.map(score => score.value()) }
+spec fn values_of(all: [Numerator]) -> [Int] { all.map(numerator => numerator.value()) }
 
 // How far ours are above theirs, on the first `done` targets.
 spec fn excess_of(ours: [Int], theirs: [Int], done: Int) -> Int {
@@ -82,7 +82,7 @@ spec fn are_in_proportion(parts: [Int], unit: Int, others: [Int], other: Int) ->
   parts.size == others.size and every at in 0..parts.size { parts[at] * other == others[at] * unit }
 }
 
-// The least and the most that a solver could have scored on each target.
+// The least and the most that a solver's successes on each target could be worth.
 spec type Bounds { least: [Int], most: [Int] }
 
 spec fn bounds_of(all: [Trials], unit: Int, budget: Int) -> Bounds {

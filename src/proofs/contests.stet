@@ -25,7 +25,7 @@ proof fn the_verdict_is_true(
   require ours.tells_of(our_profile, unit, budget), theirs.tells_of(their_profile, unit, budget)
   require margin.is_for(ours.samples, theirs.samples, strictness)
 
-  claim margin.is_passed_by(ours.score.value() - theirs.best_case.value())
+  claim margin.is_passed_by(ours.recorded.value() - theirs.best_case.value())
     == is_clearly_ahead(our_profile, their_profile, budget, strictness)
 
   a_margin_gives_the_verdict(
@@ -36,9 +36,9 @@ proof fn the_verdict_is_true(
 proof fn an_ending_is_within_bounds(all: [Trials], counts: [Int], unit: Int, budget: Int) {
   require is_unit_for(all, unit), could_succeed(all, counts, budget)
 
-  claim score_of(all, unit, budget, :recorded)
+  claim numerator_of(all, unit, budget, :recorded)
     <= parts_of(all, counts, unit).sum()
-    <= score_of(all, unit, budget, :best_case)
+    <= numerator_of(all, unit, budget, :best_case)
 
   parts_are_within_bounds(all, counts, unit, budget)
 }
@@ -56,8 +56,8 @@ proof fn a_clear_winner_is_ahead(first: Profile, second: Profile, budget: Int, s
   shares.any_unit_gives_the_share(first.trials, unit, budget, :recorded)
   shares.any_unit_gives_the_share(second.trials, unit, budget, :recorded)
   (ours, theirs) = (
-    score_of(first.trials, unit, budget, :recorded),
-    score_of(second.trials, unit, budget, :recorded),
+    numerator_of(first.trials, unit, budget, :recorded),
+    numerator_of(second.trials, unit, budget, :recorded),
   )
   whole = unit * first.trials.size
   if ours > theirs { rounding_keeps_order(theirs, whole, ours, whole) }

@@ -2,7 +2,7 @@
 
 part of profile
 
-// What a change adds to the score.
+// What a change adds to the numerator.
 spec fn Profile.credit_for(self, change: Change, unit: Int, view: View) -> Int {
   trials = @trials.get(change.trials_at) else return 0
   if change.is_success or view is :best_case { unit / trials.outcomes.size } else { 0 }
@@ -29,7 +29,7 @@ proof fn one_target_counts(outcomes: [Outcome], trials_at: Int, budget: Int) {
   }
 }
 
-proof fn one_target_scores(
+proof fn one_target_adds_up(
   profile: Profile,
   changes: [Change],
   trials_at: Int,
@@ -48,7 +48,7 @@ proof fn one_target_scores(
       * (reached + if view is :best_case { undecided } else { 0 })
 
   if changes.size > 0 {
-    one_target_scores(profile, changes[..changes.size - 1], trials_at, budget, unit, view)
+    one_target_adds_up(profile, changes[..changes.size - 1], trials_at, budget, unit, view)
   }
 }
 
@@ -66,19 +66,19 @@ proof fn changes_count(all: [Trials], budget: Int) {
   }
 }
 
-proof fn changes_score(profile: Profile, done: Int, budget: Int, unit: Int, view: View) {
+proof fn changes_add_up(profile: Profile, done: Int, budget: Int, unit: Int, view: View) {
   require 0 <= done <= profile.trials.size, budget <= Int.max_value()
 
   claim changes_of(profile.trials[..done])
       .sum(change => profile.credit_by(change, budget, unit, view))
-    == score_of(profile.trials[..done], unit, budget, view)
+    == numerator_of(profile.trials[..done], unit, budget, view)
 
   if done > 0 {
     last = profile.trials[done - 1]
     changes = changes_for(last.outcomes, done - 1)
-    changes_score(profile, done - 1, budget, unit, view)
+    changes_add_up(profile, done - 1, budget, unit, view)
     one_target_counts(last.outcomes, done - 1, budget)
-    one_target_scores(profile, changes, done - 1, budget, unit, view)
+    one_target_adds_up(profile, changes, done - 1, budget, unit, view)
   }
 }
 
@@ -104,7 +104,7 @@ proof fn count_up_to(profile: Profile, changes: [Change], at: Int, budget: Int) 
     == changes[..at].count(change => not change.is_success)
 }
 
-proof fn score_up_to(
+proof fn numerator_up_to(
   profile: Profile,
   changes: [Change],
   at: Int,
@@ -115,9 +115,9 @@ proof fn score_up_to(
   require splits_at(profile, changes, at, budget)
 
   claim changes[..at].sum(change => profile.credit_for(change, unit, view))
-    == score_of(profile.trials, unit, budget, view)
+    == numerator_of(profile.trials, unit, budget, view)
 
-  changes_score(profile, profile.trials.size, budget, unit, view)
+  changes_add_up(profile, profile.trials.size, budget, unit, view)
   permutation_sum(
     changes,
     changes_of(profile.trials),
@@ -130,8 +130,8 @@ proof fn score_up_to(
 }
 
 spec fn Profile.is_share_of(self, share: F64, changes: [Change], unit: Int, view: View) -> Bool {
-  (score, whole) = (changes.sum(change => @credit_for(change, unit, view)), unit * @trials.size)
-  not is_fraction(score, whole) or identical(share, rounded(score, whole))
+  (numerator, whole) = (changes.sum(change => @credit_for(change, unit, view)), unit * @trials.size)
+  not is_fraction(numerator, whole) or identical(share, rounded(numerator, whole))
 }
 
 spec fn Profile.sums_up(self, tally: Tally, changes: [Change], unit: Int) -> Bool {
@@ -156,8 +156,8 @@ proof fn tally_tells(
   claim profile.is_told_by(tally, budget)
 
   count_up_to(profile, changes, at, budget)
-  score_up_to(profile, changes, at, budget, unit, :recorded)
-  score_up_to(profile, changes, at, budget, unit, :best_case)
+  numerator_up_to(profile, changes, at, budget, unit, :recorded)
+  numerator_up_to(profile, changes, at, budget, unit, :best_case)
   any_unit_gives_the_share(profile.trials, unit, budget, :recorded)
   any_unit_gives_the_share(profile.trials, unit, budget, :best_case)
 }

@@ -30,7 +30,7 @@ proof fn fractions_multiply(a: Int, b: Int, c: Int, d: Int) {
 
 // Each chance, out of `certain`, is the chance that all these solvers miss its target.
 spec fn are_miss_chances(
-  chances: [Score],
+  chances: [Numerator],
   certain: Int,
   profiles: [Profile],
   turns: [Turn],
@@ -97,9 +97,9 @@ proof fn misses_are_in_proportion(profile: Profile, turns: [Turn], target: Int, 
 proof fn a_solver_joins(
   profiles: [Profile],
   turns: [Turn],
-  before: [Score],
+  before: [Numerator],
   certain: Int,
-  after: [Score],
+  after: [Numerator],
   unit: Int,
 ) {
   require profiles.size > 0, after.size == before.size
@@ -123,7 +123,12 @@ proof fn a_solver_joins(
   }
 }
 
-proof fn a_solver_stays_out(profiles: [Profile], turns: [Turn], chances: [Score], certain: Int) {
+proof fn a_solver_stays_out(
+  profiles: [Profile],
+  turns: [Turn],
+  chances: [Numerator],
+  certain: Int,
+) {
   require profiles.size > 0
 
   spec last = profiles[profiles.size - 1]
@@ -141,26 +146,26 @@ proof fn a_solver_stays_out(profiles: [Profile], turns: [Turn], chances: [Score]
   }
 }
 
-proof fn joint_score_is_a_fraction(profiles: [Profile], turns: [Turn], targets: Int) {
+proof fn joint_numerator_is_a_fraction(profiles: [Profile], turns: [Turn], targets: Int) {
   require targets >= 0
 
   claim joint_unit(profiles) > 0
-  claim 0 <= joint_score(profiles, turns, targets) <= joint_unit(profiles) * targets
+  claim 0 <= joint_numerator(profiles, turns, targets) <= joint_unit(profiles) * targets
 
   chances_are_fractions(profiles, turns, targets - 1)
-  if targets > 0 { joint_score_is_a_fraction(profiles, turns, targets - 1) }
+  if targets > 0 { joint_numerator_is_a_fraction(profiles, turns, targets - 1) }
 }
 
 proof fn totals_are_in_proportion(
   profiles: [Profile],
   turns: [Turn],
-  chances: [Score],
+  chances: [Numerator],
   certain: Int,
 ) {
   require are_miss_chances(chances, certain, profiles, turns)
 
   claim chances.sum(missed => certain - missed.value()) * joint_unit(profiles)
-    == joint_score(profiles, turns, chances.size) * certain
+    == joint_numerator(profiles, turns, chances.size) * certain
 
   if chances.last() is some(last) {
     totals_are_in_proportion(profiles, turns, chances[..chances.size - 1], certain)
@@ -173,21 +178,21 @@ proof fn totals_are_in_proportion(
 proof fn miss_chances_give_the_share(
   profiles: [Profile],
   turns: [Turn],
-  chances: [Score],
+  chances: [Numerator],
   certain: Int,
 ) {
   require profiles.size > 0, chances.size == profiles[0].trials.size
   require are_miss_chances(chances, certain, profiles, turns)
 
-  spec score = chances.sum(missed => certain - missed.value())
+  spec numerator = chances.sum(missed => certain - missed.value())
 
-  claim is_fraction(score, certain * chances.size)
-  claim rounded(score, certain * chances.size) == joint_share_of(profiles, turns)
+  claim is_fraction(numerator, certain * chances.size)
+  claim rounded(numerator, certain * chances.size) == joint_share_of(profiles, turns)
 
-  joint_score_is_a_fraction(profiles, turns, chances.size)
+  joint_numerator_is_a_fraction(profiles, turns, chances.size)
   totals_are_in_proportion(profiles, turns, chances, certain)
-  joint = joint_score(profiles, turns, chances.size)
-  shares.equal_means_round_alike(score, certain, joint, joint_unit(profiles), chances.size)
+  joint = joint_numerator(profiles, turns, chances.size)
+  shares.equal_means_round_alike(numerator, certain, joint, joint_unit(profiles), chances.size)
 }
 
 proof fn all_miss_no_more_than_one(profiles: [Profile], turns: [Turn], solver: Int, target: Int) {
@@ -211,7 +216,7 @@ proof fn all_miss_no_more_than_one(profiles: [Profile], turns: [Turn], solver: I
   }
 }
 
-proof fn joining_others_never_scores_less(
+proof fn joining_others_never_reaches_less(
   profiles: [Profile],
   turns: [Turn],
   solver: Int,
@@ -222,14 +227,14 @@ proof fn joining_others_never_scores_less(
   spec all = profiles[solver].trials
   spec effort = effort_in(turns, profiles[solver].solver)
 
-  claim score_of(all[..targets], product_of_runs(all), effort, :recorded) * joint_unit(profiles)
-    <= joint_score(profiles, turns, targets) * product_of_runs(all)
+  claim numerator_of(all[..targets], product_of_runs(all), effort, :recorded) * joint_unit(profiles)
+    <= joint_numerator(profiles, turns, targets) * product_of_runs(all)
 
   if targets > 0 {
-    joining_others_never_scores_less(profiles, turns, solver, targets - 1)
+    joining_others_never_reaches_less(profiles, turns, solver, targets - 1)
     all_miss_no_more_than_one(profiles, turns, solver, targets - 1)
-    prove score_of(all[..targets], product_of_runs(all), effort, :recorded)
-      == score_of(all[..targets - 1], product_of_runs(all), effort, :recorded)
+    prove numerator_of(all[..targets], product_of_runs(all), effort, :recorded)
+      == numerator_of(all[..targets - 1], product_of_runs(all), effort, :recorded)
         + part_of(all[targets - 1], product_of_runs(all), effort, :recorded)
   }
 }
@@ -245,9 +250,10 @@ proof fn joining_others_never_shares_less(profiles: [Profile], turns: [Turn], so
   unit = product_of_runs(all)
   product_is_a_unit(all)
   shares.any_unit_gives_the_share(all, unit, effort, :recorded)
-  joint_score_is_a_fraction(profiles, turns, all.size)
-  joining_others_never_scores_less(profiles, turns, solver, all.size)
-  (alone, joint) = (score_of(all, unit, effort, :recorded), joint_score(profiles, turns, all.size))
+  joint_numerator_is_a_fraction(profiles, turns, all.size)
+  joining_others_never_reaches_less(profiles, turns, solver, all.size)
+  (alone, joint) =
+    (numerator_of(all, unit, effort, :recorded), joint_numerator(profiles, turns, all.size))
   rounding_keeps_order(alone, unit * all.size, joint, joint_unit(profiles) * all.size)
 }
 

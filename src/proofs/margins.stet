@@ -44,13 +44,13 @@ proof fn a_weight_is_exact(
   prove exact == quotient
 }
 
-proof fn deviations_expand(counts: [Int], size: Int, sum: Int) {
-  claim deviations_of(counts, size, sum)
-    == size * size * counts.sum(count => count * count)
-      - 2 * size * sum * counts.sum()
-      + counts.size * sum * sum
+proof fn deviations_expand(scores: [Int], size: Int, sum: Int) {
+  claim deviations_of(scores, size, sum)
+    == size * size * scores.sum(score => score * score)
+      - 2 * size * sum * scores.sum()
+      + scores.size * sum * sum
 
-  if counts.size > 0 { deviations_expand(counts[..counts.size - 1], size, sum) }
+  if scores.size > 0 { deviations_expand(scores[..scores.size - 1], size, sum) }
 }
 
 proof fn a_variance_is_a_spread(ours: [Int], theirs: [Int], spread: Int) {
@@ -59,7 +59,7 @@ proof fn a_variance_is_a_spread(ours: [Int], theirs: [Int], spread: Int) {
   spec variance = variance_of(ours, theirs)
 
   require spread
-    == size * (ours.sum(count => count * count) + theirs.sum(count => count * count)) - sum * sum
+    == size * (ours.sum(score => score * score) + theirs.sum(score => score * score)) - sum * sum
 
   claim variance.above == size * size * spread
   claim variance.below == size * size * (size - 1) * ours.size * theirs.size
@@ -93,11 +93,11 @@ proof fn a_term_stands_for_a_variance(
 
   claim stands_for(
     term.weight.value() * term.spread,
-    variance_of(counts_of(our_row, budget), counts_of(their_row, budget)),
+    variance_of(scores_of(our_row, budget), scores_of(their_row, budget)),
     factor_of(strictness, unit, divisor),
   )
 
-  a_variance_is_a_spread(counts_of(our_row, budget), counts_of(their_row, budget), term.spread)
+  a_variance_is_a_spread(scores_of(our_row, budget), scores_of(their_row, budget), term.spread)
   a_weight_cancels_the_runs(
     term.weight.value(),
     ours.runs,
@@ -113,7 +113,7 @@ proof fn a_term_stands_for_a_variance(
     term.spread,
     ours.runs,
     theirs.runs,
-    variance_of(counts_of(our_row, budget), counts_of(their_row, budget)),
+    variance_of(scores_of(our_row, budget), scores_of(their_row, budget)),
     factor_of(strictness, unit, divisor),
   )
 }
@@ -223,7 +223,7 @@ proof fn rows_share_the_unit(profile: Profile, unit: Int, budget: Int) {
   require is_unit_for(profile.trials, unit)
 
   claim every at in 0..profile.summaries.size {
-    runs = counts_of(profile.row_at(at), budget).size
+    runs = scores_of(profile.row_at(at), budget).size
     runs > 0 and unit % runs == 0
   }
 }
@@ -242,7 +242,7 @@ internal proof fn a_margin_gives_the_verdict(
   require ours.tells_of(first, unit, budget), theirs.tells_of(second, unit, budget)
   require margin.is_for(ours.samples, theirs.samples, strictness)
 
-  spec lead = ours.score.value() - theirs.best_case.value()
+  spec lead = ours.recorded.value() - theirs.best_case.value()
 
   claim margin.is_passed_by(lead) == is_clearly_ahead(first, second, budget, strictness)
 
@@ -270,10 +270,10 @@ internal proof fn a_margin_gives_the_verdict(
 
   product = product_of_runs(first.trials + second.trials)
   shares.product_is_a_unit(first.trials + second.trials)
-  shares.scores_are_in_proportion(first.trials, unit, product, budget, :recorded)
-  shares.scores_are_in_proportion(second.trials, unit, product, budget, :best_case)
-  other_lead = score_of(first.trials, product, budget, :recorded)
-    - score_of(second.trials, product, budget, :best_case)
+  shares.numerators_are_in_proportion(first.trials, unit, product, budget, :recorded)
+  shares.numerators_are_in_proportion(second.trials, unit, product, budget, :best_case)
+  other_lead = numerator_of(first.trials, product, budget, :recorded)
+    - numerator_of(second.trials, product, budget, :best_case)
   any_unit_gives_the_verdict(
     lead,
     unit,

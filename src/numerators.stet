@@ -7,12 +7,12 @@ import big { Integer }
 import ./fractions { is_fraction, rounded }
 import ./trials { Trials }
 
-// The numerator of a share. Scores from the same Scale can be added and compared.
-internal type Score = Integer
+// A share, multiplied by its Scale's `whole`. Those from the same Scale can be added and compared.
+internal type Numerator = Integer
 
 internal type Scale {
-  pub readonly target: Score,  // What one target is worth if every run reaches it.
-  pub readonly whole: Score,   // What all the targets are worth.
+  pub readonly target: Numerator,  // What one target is worth if every run reaches it.
+  pub readonly whole: Numerator,   // What all the targets are worth.
 }
 
 // Makes a scale for a number of targets, each of which was tried by one of these numbers of runs.
@@ -45,12 +45,12 @@ fn missing_factor(common: Integer, count: Int) -> Int {
   count / shared
 }
 
-internal fn Scale.with_target(target: Score, targets: Int) -> Scale {
+internal fn Scale.with_target(target: Numerator, targets: Int) -> Scale {
   Scale { target, whole: target.mul_int(targets) }
 }
 
 // What it's worth for one of these runs to reach the target.
-internal fn Scale.worth(self, trials: Trials) -> Score {
+internal fn Scale.worth(self, trials: Trials) -> Numerator {
   claim if @target.value() >= 0 { result.value() == @target.value() / trials.outcomes.size }
 
   division = @target.div_rem_floor(Integer.from_int(trials.outcomes.size))
@@ -60,34 +60,34 @@ internal fn Scale.worth(self, trials: Trials) -> Score {
 }
 
 // Returns the float nearest to the exact share, so equal shares are equal on any scale.
-internal fn Scale.share(self, score: Score) -> F64 {
-  claim if is_fraction(score.value(), @whole.value()) {
-    identical(result, rounded(score.value(), @whole.value()))
+internal fn Scale.share(self, numerator: Numerator) -> F64 {
+  claim if is_fraction(numerator.value(), @whole.value()) {
+    identical(result, rounded(numerator.value(), @whole.value()))
   }
 
-  fractions.to_float(score, @whole)
+  fractions.to_float(numerator, @whole)
 }
 
 // Returns the float nearest to one share less another. That can be far smaller than either, and too
 // small for `share` to round rightly.
-internal fn Scale.difference(self, score: Score, other: Score) -> F64 {
-  score.sub(other).divide_to_float(@whole) else panic("a whole isn't 0")
+internal fn Scale.difference(self, numerator: Numerator, other: Numerator) -> F64 {
+  numerator.sub(other).divide_to_float(@whole) else panic("a whole isn't 0")
 }
 
-internal fn zero() -> Score { Integer.from_int(0) }
+internal fn zero() -> Numerator { Integer.from_int(0) }
 
-internal fn total(scores: [Score]) -> Score {
-  claim result.value() == scores.sum(score => score.value())
+internal fn total(numerators: [Numerator]) -> Numerator {
+  claim result.value() == numerators.sum(numerator => numerator.value())
 
   var sum = zero()
-  for score in scores { sum = sum.add(score) }
+  for numerator in numerators { sum = sum.add(numerator) }
   sum
 }
 
-internal fn larger(a: Score, b: Score) -> read Score {
+internal fn larger(a: Numerator, b: Numerator) -> read Numerator {
   if a.compare(b) < 0 { b } else { a }
 }
 
-internal fn smaller(a: Score, b: Score) -> read Score {
+internal fn smaller(a: Numerator, b: Numerator) -> read Numerator {
   if a.compare(b) > 0 { b } else { a }
 }
