@@ -41,10 +41,7 @@ fn Comparison.divide_below_the_minimum(self, budget: Effort) -> Division {
   claim result.turns.size <= 1 and every turn in result.turns { turn.effort == budget }
 
   (best, share) = @best_alone(budget)
-  if share == 0.0 {
-    proof joining_others_never_shares_less(@profiles, [], best)
-    return @division_of([], budget)
-  }
+  if share == 0.0 { return @division_of([], budget) }
 
   @one_turn(best, budget, budget)
 }

@@ -249,7 +249,6 @@ internal proof fn a_margin_gives_the_verdict(
   (ratios, decimal) = (variances(first, second, budget), as_decimal(strictness))
   divisor = margin.divisor.value()
   rows_share_the_unit(first, unit, budget)
-  rows_share_the_unit(second, unit, budget)
   prove every at, term in margin.terms {
     stands_for(term.weight.value() * term.spread, ratios[at], factor_of(decimal, unit, divisor))
   } by {
