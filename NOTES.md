@@ -15,8 +15,8 @@ None.
    values is.
 7. The count of targets reached never falls as the budget grows. Nor does a division's share, beyond
    the margin for ties below. That's worth the effort that a shortcut leaves unspent.
-8. A solver is called the leader only where nobody is ahead of it, and a tie is shown as a tie. Every
-   leader is a contender, and a clear lead names only the leader.
+8. A solver is called the leader only where nobody is ahead of it, and a tie is shown as a tie.
+   Every leader is a contender, and a clear lead names only the leader.
 9. However the undecided attempts might have ended, a solver that's clearly ahead would still be
    ahead, and a pair's gain is never below its `sure_gain`.
 10. Luck seldom passes. Of all the ways to deal two solvers' runs on each problem between them,
@@ -33,7 +33,6 @@ None.
 ## Other rules
 - A run that crashed keeps what it found first. A user who doesn't trust those solutions can mark
   them invalid.
-- A finished or failed run is never undecided, however early it ended.
 - In a summary, a point that's both invalid and late counts as each.
 - A `best_known` that's worse than the given `baseline` is refused whatever the runs found, but only
   if nothing else is. The first such problem is named.
@@ -41,15 +40,12 @@ None.
   effort, the best is its first value.
 - If nothing beats a given `baseline`, every target is that baseline.
 - Targets that come out equal are all kept, so that each problem has as many as any other.
-- A problem with no valid solution has no targets, even if it has a `best_known` and a `baseline`.
-  Every run on it falls short at each gap.
-- A problem with no targets adds nothing to a margin, but it counts among the problems. A run on it
-  that was cut off still raises its solver's best-case share.
-- The median effort is over all runs, so there's none if fewer than half reached the target.
+- A problem with no targets adds nothing to a margin, but it counts among the problems.
 - Solvers tie when their exact shares round to the same float.
 - Where nobody has reached anything, every solver is a contender.
 - Only the final lead can be clear with no last budget. The largest budget is the largest Int, so a
-  lead that a rival's cutoffs later make unclear has a last budget, even if no run went on that long.
+  lead that a rival's cutoffs later make unclear has a last budget, even if no run went on that
+  long.
 - Of pairs with the same gain, the one with the larger share comes first, whatever their sure gains.
 - In a division, a tie between rates goes to the larger gain, and then to the first solver. Rates or
   gains tie if they're within one part in ten billion, so that rounding doesn't decide. With
