@@ -98,9 +98,17 @@ proof fn count_up_to(profile: Profile, changes: [Change], at: Int, budget: Int) 
   claim changes[..at].count(change => not change.is_success) == profile.undecided_by(budget)
 
   changes_count(profile.trials, budget)
-  prove changes.count(change => change.is_success and change.budget <= budget)
+  a_split_keeps_the_counts(changes, at, budget)
+}
+
+proof fn a_split_keeps_the_counts(changes: [Change], at: Int, budget: Int) {
+  require 0 <= at <= changes.size
+  require every change in changes[..at] { change.budget <= budget }
+  require every change in changes[at..] { change.budget > budget }
+
+  claim changes.count(change => change.is_success and change.budget <= budget)
     == changes[..at].count(change => change.is_success)
-  prove changes.count(change => not change.is_success and change.budget <= budget)
+  claim changes.count(change => not change.is_success and change.budget <= budget)
     == changes[..at].count(change => not change.is_success)
 }
 
